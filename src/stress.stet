@@ -1,0 +1,51 @@
+// Stress tensors: how load cases are combined, and how severe the result is.
+
+// The six components of a symmetric stress tensor, in the model's own axes and units.
+pub data Stress { xx: F64, yy: F64, zz: F64, xy: F64, yz: F64, zx: F64 }
+
+pub const zero = Stress { xx: 0.0, yy: 0.0, zz: 0.0, xy: 0.0, yz: 0.0, zx: 0.0 }
+
+pub fn Stress.of(components: [F64; 6]) -> Stress {
+  [xx, yy, zz, xy, yz, zx] = components
+  Stress { xx, yy, zz, xy, yz, zx }
+}
+
+pub fn Stress.components(self) -> [F64; 6] { [@xx, @yy, @zz, @xy, @yz, @zx] }
+
+pub fn Stress.plus(self, other: Stress) -> Stress {
+  Stress {
+    xx: @xx + other.xx,
+    yy: @yy + other.yy,
+    zz: @zz + other.zz,
+    xy: @xy + other.xy,
+    yz: @yz + other.yz,
+    zx: @zx + other.zx,
+  }
+}
+
+pub fn Stress.times(self, factor: F64) -> Stress {
+  Stress.of([@xx * factor, @yy * factor, @zz * factor, @xy * factor, @yz * factor, @zx * factor])
+}
+
+// The overall severity. It isn't linear, so it must never be added up or averaged.
+pub fn Stress.von_mises(self) -> F64 {
+  normal = squared(@xx - @yy) + squared(@yy - @zz) + squared(@zz - @xx)
+  shear = squared(@xy) + squared(@yz) + squared(@zx)
+  (normal / 2.0 + 3.0 * shear).sqrt()
+}
+
+fn squared(value: F64) -> F64 { value * value }
+
+// One element's result in one load case, and the factor to apply to it.
+pub data Load { factor: F64, stress: Stress? }
+
+// Adds up the factored load cases of one element.
+pub fn combine(loads: [Load]) -> Stress? {
+  // One missing result makes the combination missing, even if its factor is zero.
+  claim (result is none) == loads.any(load => load.stress is none)
+
+  var total = zero
+  for load in loads { total = total.plus((try load.stress).times(load.factor)) }
+
+  total
+}
