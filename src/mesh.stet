@@ -1,0 +1,18 @@
+// The nodes and solid elements of an analysis, under the numbers that the analysis gave them.
+
+pub type NodeNumber = distinct u32
+pub type ElementNumber = distinct u32
+
+// Elements belong together, and may be averaged, only if their groups are equal.
+pub data Group { part: u32, material: u32 }
+
+pub type Coordinate = F32 where it.is_finite()
+pub data Position { x: Coordinate, y: Coordinate, z: Coordinate }
+pub data Node { number: NodeNumber, position: Position }
+
+// The corners of a tetrahedron, a pyramid, a wedge or a brick, in the order that FORMAT.md gives.
+pub type Corners = List<Node> where is_corner_count(it.size)
+
+pub fn is_corner_count(count: Int) -> Bool { count is 4 | 5 | 6 | 8 }
+
+pub data Element { number: ElementNumber, group: Group, corners: Corners }
