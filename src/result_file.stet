@@ -1,0 +1,117 @@
+// Reads a result file a block at a time. Only its node table ever has to fit in memory.
+import io
+import sorted/numbers
+import ./mesh { Element, Node }
+import ./records { Damage, Header, LoadCase }
+
+const records_per_block = 4096
+
+// An open file, whose size agrees with its header.
+pub type ResultFile { file: io.File, pub readonly header: Header }
+
+// Fails if the file changes while `use` is reading it, as when a solver is still writing.
+pub fn with_open<T: Owned, E>(
+  path: Path,
+  use: fn(ResultFile) -> T fails E | Damage | io.Error,
+) -> T {
+  results = open(path)
+  results.file.fail_if_changed(() => use(results))
+}
+
+fn open(path: Path) -> ResultFile {
+  file = io.open(path)
+  if file.stat().kind is not :file { fail file.error(:not_file) }
+
+  first_record = file.read_exact(0, records.header_size) else fail Damage.wrong_format
+  header = records.read_header(first_record)
+
+  // After this test, no count can be larger than the file, and every offset fits in an Int.
+  expected = cases_offset(header) + i128(header.case_count) * case_stride(header)
+  found = file.size()
+  if found != expected { fail Damage.wrong_size(expected, found) }
+
+  ResultFile { file, header }
+}
+
+fn elements_offset(header: Header) -> Int {
+  records.header_size + Int(header.node_count) * records.node_size
+}
+
+fn cases_offset(header: Header) -> Int {
+  elements_offset(header) + Int(header.element_count) * records.element_size
+}
+
+// The size of a load case with all of its results.
+fn case_stride(header: Header) -> Int {
+  records.case_size + Int(header.element_count) * records.result_size
+}
+
+fn ResultFile.case_offset(self, case_row: Int) -> Int {
+  cases_offset(@header) + case_row * case_stride(@header)
+}
+
+pub fn ResultFile.nodes(self) -> List<Node> {
+  var nodes = List<Node>()
+  nodes.reserve(@header.node_count)
+  @each_record(records.header_size, @header.node_count, records.node_size, (_, record) => {
+    nodes.push(records.read_node(record))
+  })
+
+  refuse_repeats("node", nodes.map(node => u32(node.number)))
+  nodes
+}
+
+// Visits each element, with its row in the element table. `nodes` is the file's node table.
+pub fn ResultFile.each_element(self, nodes: [Node], visit: fn(Int, Element)) {
+  var seen = List<u32>()
+  seen.reserve(@header.element_count)
+  @each_record(
+    elements_offset(@header),
+    @header.element_count,
+    records.element_size,
+    (row, record) => {
+      element = records.read_element(record, nodes)
+      seen.push(u32(element.number))
+      visit(row, element)
+    },
+  )
+
+  refuse_repeats("element", seen)
+}
+
+pub fn ResultFile.cases(self) -> List<LoadCase> {
+  var cases = List<LoadCase>()
+  for row in 0..Int(@header.case_count) {
+    cases.push(records.read_case(@read(@case_offset(row), records.case_size)))
+  }
+
+  refuse_repeats("load case", cases.map(load_case => load_case.number))
+  cases
+}
+
+fn ResultFile.each_record(
+  self,
+  offset: Int,
+  count: Int,
+  size: Int,
+  visit: fn(Int, [u8]) fails Damage,
+) {
+  for first in 0..count by records_per_block {
+    block_count = min(records_per_block, count - first)
+    block = @read(offset + first * size, block_count * size)
+    for at in 0..block_count { visit(first + at, block[at * size..(at + 1) * size]) }
+  }
+}
+
+fn ResultFile.read(self, offset: Int, size: Int) -> List<u8> {
+  // The file was long enough when it was opened.
+  @file.read_exact(offset, size) else fail @file.error(:changed)
+}
+
+// A number that's used twice wouldn't lead back to one node, element or load case.
+fn refuse_repeats(kind: Str, take used: List<u32>) {
+  numbers.sort_u32s(edit used)
+  for at in 1..used.size {
+    if used[at - 1] == used[at] { fail Damage.repeated_number(kind, used[at]) }
+  }
+}
