@@ -16,3 +16,16 @@ pub type Corners = List<Node> where is_corner_count(it.size)
 pub fn is_corner_count(count: Int) -> Bool { count is 4 | 5 | 6 | 8 }
 
 pub data Element { number: ElementNumber, group: Group, corners: Corners }
+
+// A place that's worked out from positions.
+pub data Vector { x: F64, y: F64, z: F64 }
+
+// The mean of the corners' positions.
+pub fn Element.center(self) -> Vector {
+  count = F64(@corners.size)
+  Vector {
+    x: @corners.sum(corner => F64(corner.position.x)) / count,
+    y: @corners.sum(corner => F64(corner.position.y)) / count,
+    z: @corners.sum(corner => F64(corner.position.z)) / count,
+  }
+}
