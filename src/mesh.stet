@@ -11,9 +11,15 @@ pub data Position { x: Coordinate, y: Coordinate, z: Coordinate }
 pub data Node { number: NodeNumber, position: Position }
 
 // The corners of a tetrahedron, a pyramid, a wedge or a brick, in the order that FORMAT.md gives.
-pub type Corners = List<Node> where is_corner_count(it.size)
+pub type Corners = List<Node> where is_corner_count(it.size) and are_different(it)
 
 pub fn is_corner_count(count: Int) -> Bool { count is 4 | 5 | 6 | 8 }
+
+pub fn are_different(nodes: [Node]) -> Bool {
+  every later in 0..nodes.size {
+    every earlier in 0..later { nodes[earlier].number != nodes[later].number }
+  }
+}
 
 pub data Element { number: ElementNumber, group: Group, corners: Corners }
 

@@ -77,10 +77,10 @@ pub fn read_element(record: [u8], nodes: [Node]) -> Element {
   corners.reserve(corner_count)
   for slot in 0..corner_count {
     node = nodes.get(record.load_le32(16 + 4 * slot)) else fail Damage.unknown_corner(number)
-    if corners.any(corner => corner.number == node.number) { fail Damage.repeated_corner(number) }
     corners.push(node)
   }
 
+  if not mesh.are_different(corners) { fail Damage.repeated_corner(number) }
   Element { number, group, corners }
 }
 

@@ -27,6 +27,10 @@ pub fn Stress.times(self, factor: F64) -> Stress {
   Stress.of([@xx * factor, @yy * factor, @zz * factor, @xy * factor, @yz * factor, @zx * factor])
 }
 
+pub fn Stress.divided_by(self, count: F64) -> Stress {
+  Stress.of([@xx / count, @yy / count, @zz / count, @xy / count, @yz / count, @zx / count])
+}
+
 // The overall severity. It isn't linear, so it must never be added up or averaged.
 pub fn Stress.von_mises(self) -> F64 {
   normal = squared(@xx - @yy) + squared(@yy - @zz) + squared(@zz - @xx)
