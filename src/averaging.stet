@@ -1,9 +1,6 @@
 // Turns the stresses of elements into stresses at their nodes.
-import ./mesh { Element, Group, NodeNumber }
+import ./mesh { Group, Member, NodeNumber }
 import ./stress { Stress }
-
-// An element with its combined stress, which is none if a result is missing.
-pub data Loaded { element: Element, stress: Stress? }
 
 // A node as one group sees it. A node on a border is a separate place for each group that meets
 // there, which is what keeps their stresses apart.
@@ -19,70 +16,70 @@ fn Tally.add(edit self, addition: Stress?) {
   @count += 1
 }
 
-// Returns a tally for every place that's a corner of one of the elements.
-pub fn tally(elements: [Loaded]) -> Map<Place, Tally> {
+// Returns a tally for every place that's a corner of one of the members.
+pub fn tally(members: [Member]) -> Map<Place, Tally> {
   claim every place: Place {
-    result.has(place) == elements.any(loaded => meets(loaded, place))
+    result.has(place) == members.any(member => meets(member, place))
   }
 
   // A value is the mean of the elements of the place's own part and material, and of no others.
   claim every place, found in result {
-    identical(found.mean(), mean_of(elements.filter(loaded => meets(loaded, place))))
+    identical(found.mean(), mean_of(members.filter(member => meets(member, place))))
   }
 
   // A missing result is never made up for, and nothing else leaves a place without a value.
   claim every place, found in result {
-    (found.mean() is none) == elements.any(loaded => meets(loaded, place) and loaded.stress is none)
+    (found.mean() is none) == members.any(member => meets(member, place) and member.stress is none)
   }
 
   var tallies = Map<Place, Tally>()
-  for at, loaded in elements {
+  for at, member in members {
     invariant every place: Place {
-      is_tally_of(tallies.get(place), elements[..at].filter(each => meets(each, place)))
+      is_tally_of(tallies.get(place), members[..at].filter(each => meets(each, place)))
     }
 
-    add_element(edit tallies, loaded)
+    add_member(edit tallies, member)
   }
 
   tallies
 }
 
-fn add_element(edit tallies: Map<Place, Tally>, loaded: Loaded) {
+fn add_member(edit tallies: Map<Place, Tally>, member: Member) {
   claim every place: Place {
-    grew_by(tallies.get(place), (old tallies).get(place), loaded.stress, meets(loaded, place))
+    grew_by(tallies.get(place), (old tallies).get(place), member.stress, meets(member, place))
   }
 
-  group = loaded.element.group
-  corners = loaded.element.corners
+  group = member.element.group
+  corners = member.element.corners
   for at, corner in corners {
     invariant every place: Place {
       is_done = place.group == group and corners[..at].any(each => each.number == place.node)
-      grew_by(tallies.get(place), (old tallies).get(place), loaded.stress, is_done)
+      grew_by(tallies.get(place), (old tallies).get(place), member.stress, is_done)
     }
 
     place = Place { node: corner.number, group }
-    tallies.get_or_insert(place, Tally { sum: stress.zero, count: 0 }).add(loaded.stress)
+    tallies.get_or_insert(place, Tally { sum: stress.zero, count: 0 }).add(member.stress)
   }
 }
 
-spec fn meets(loaded: Loaded, place: Place) -> Bool {
-  loaded.element.group.part == place.group.part
-    and loaded.element.group.material == place.group.material
-    and loaded.element.corners.any(corner => corner.number == place.node)
+spec fn meets(member: Member, place: Place) -> Bool {
+  member.element.group.part == place.group.part
+    and member.element.group.material == place.group.material
+    and member.element.corners.any(corner => corner.number == place.node)
 }
 
-spec fn sum_of(elements: [Loaded]) -> Stress? {
-  claim (result is none) == elements.any(loaded => loaded.stress is none)
+spec fn sum_of(members: [Member]) -> Stress? {
+  claim (result is none) == members.any(member => member.stress is none)
 
-  last = elements.last() else return stress.zero
-  added(sum_of(elements[..elements.size - 1]), last.stress)
+  last = members.last() else return stress.zero
+  added(sum_of(members[..members.size - 1]), last.stress)
 }
 
-spec fn mean_of(elements: [Loaded]) -> Stress? { sum_of(elements)?.divided_by(F64(elements.size)) }
+spec fn mean_of(members: [Member]) -> Stress? { sum_of(members)?.divided_by(F64(members.size)) }
 
-spec fn is_tally_of(found: Tally?, elements: [Loaded]) -> Bool {
-  some(known) = found else return elements.size == 0
-  known.count == elements.size > 0 and identical(known.sum, sum_of(elements))
+spec fn is_tally_of(found: Tally?, members: [Member]) -> Bool {
+  some(known) = found else return members.size == 0
+  known.count == members.size > 0 and identical(known.sum, sum_of(members))
 }
 
 // `after` is `before` with the addition if `is_added`, and is unchanged otherwise.

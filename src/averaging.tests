@@ -3,8 +3,8 @@ import ./fixtures { brick, bronze_gear, steel_gear, steel_shaft, tension }
 // Two bricks that share the face at x = 1, which has node 1100. The first is of the steel gear.
 fn pair(first: Stress?, second: Stress?, second_group: Group = steel_gear) -> Map<Place, Tally> {
   tally([
-    Loaded { element: brick(1, steel_gear, 0), stress: first },
-    Loaded { element: brick(2, second_group, 1), stress: second },
+    Member { element: brick(1, steel_gear, 0), stress: first },
+    Member { element: brick(2, second_group, 1), stress: second },
   ])
 }
 

@@ -1,4 +1,5 @@
 // The nodes and solid elements of an analysis, under the numbers that the analysis gave them.
+import ./stress { Stress }
 
 pub type NodeNumber = distinct u32
 pub type ElementNumber = distinct u32
@@ -22,6 +23,10 @@ pub fn are_different(nodes: [Node]) -> Bool {
 }
 
 pub data Element { number: ElementNumber, group: Group, corners: Corners }
+
+// An element of the region, or a neighbor that shares a node with one. Its combined stress is none
+// if a result is missing.
+pub data Member { element: Element, stress: Stress?, is_inside: Bool = true }
 
 // A place that's worked out from positions.
 pub data Vector { x: F64, y: F64, z: F64 }

@@ -1,0 +1,119 @@
+// Finds the outer faces of a region.
+import ./mesh { Element, Member, Position, Vector }
+
+// A `surface` was on the outside of the whole model too. A `cut` was opened by removing a neighbor.
+pub type FaceKind = surface | cut
+
+// `slots` are positions among the corners of `members[member]`. They run counterclockwise, seen
+// from outside the element.
+pub data OuterFace { member: Size, slots: List<Size>, kind: FaceKind }
+
+// Each shape's sides. They face outward unless the element's corners are in mirrored order.
+const tetrahedron: List<List<Size>> = [[0, 2, 1], [0, 1, 3], [1, 2, 3], [2, 0, 3]]
+const pyramid: List<List<Size>> = [[0, 3, 2, 1], [0, 1, 4], [1, 2, 4], [2, 3, 4], [3, 0, 4]]
+const wedge: List<List<Size>> = [[0, 2, 1], [3, 4, 5], [0, 1, 4, 3], [1, 2, 5, 4], [2, 0, 3, 5]]
+
+const brick: List<List<Size>> = [
+  [0, 3, 2, 1],
+  [4, 5, 6, 7],
+  [0, 1, 5, 4],
+  [1, 2, 6, 5],
+  [2, 3, 7, 6],
+  [3, 0, 4, 7],
+]
+
+fn sides_of(element: Element) -> [List<Size>] {
+  match element.corners.size {
+    4 => tetrahedron
+    5 => pyramid
+    6 => wedge
+    8 => brick
+    else => panic("an element has 4, 5, 6 or 8 corners")
+  }
+}
+
+// A side's node numbers, sorted. A triangle's largest is there twice.
+type Key = [u32; 4]
+
+// The side `sides_of(element)[number]` of one member.
+data Side { key: Key, member: Size, number: Size, is_inside: Bool }
+
+pub fn outer_faces(members: [Member]) -> List<OuterFace> {
+  sides = all_sides(members)
+  var removed = Set<Key>()
+  for side in sides {
+    if not side.is_inside { removed.add(side.key) }
+  }
+
+  unshared(sides).map(side => {
+    element = members[side.member].element
+    slots = sides_of(element)[side.number]
+    OuterFace {
+      member: side.member,
+      slots: if is_mirrored(element) { slots.reversed() } else { slots },
+      kind: if removed.has(side.key) { :cut } else { :surface },
+    }
+  })
+}
+
+fn all_sides(members: [Member]) -> List<Side> {
+  var sides = List<Side>()
+  for at, member in members {
+    for number, slots in sides_of(member.element) {
+      key = key_of(member.element, slots)
+      sides.push(Side { key, member: at, number, is_inside: member.is_inside })
+    }
+  }
+
+  sides
+}
+
+fn key_of(element: Element, slots: [Size]) -> Key {
+  var key = [u32(0); 4]
+  for at, slot in slots { key[at] = u32(element.corners[slot].number) }
+  key[..slots.size].sort()
+  key[3] = key[slots.size - 1]
+  key
+}
+
+fn unshared(sides: [Side]) -> List<Side> {
+  // A side is kept exactly if it's in the region, and no other side in the region has its nodes.
+  claim result == sides.filter(side => side.is_inside and uses_inside(sides, side.key) == 1)
+
+  var uses = Map<Key, Int>()
+  for at, side in sides {
+    invariant every key: Key { (uses.get(key) else 0) == uses_inside(sides[..at], key) }
+
+    if side.is_inside { uses.increment(side.key) }
+  }
+
+  sides.filter(side => side.is_inside and uses[side.key] == 1)
+}
+
+spec fn uses_inside(sides: [Side], key: Key) -> Int {
+  sides.count(side => side.is_inside and side.key == key)
+}
+
+// Adds up the cones from the center to each side, whose volumes are negative if the sides face in.
+fn is_mirrored(element: Element) -> Bool {
+  center = element.center()
+  var volume = 0.0
+  for slots in sides_of(element) {
+    first = offset(element.corners[slots[0]].position, center)
+    for at in 2..slots.size {
+      second = offset(element.corners[slots[at - 1]].position, center)
+      third = offset(element.corners[slots[at]].position, center)
+      volume += triple_product(first, second, third)
+    }
+  }
+
+  volume < 0.0
+}
+
+fn offset(position: Position, origin: Vector) -> Vector {
+  Vector { x: position.x - origin.x, y: position.y - origin.y, z: position.z - origin.z }
+}
+
+fn triple_product(a: Vector, b: Vector, c: Vector) -> F64 {
+  a.x * (b.y * c.z - b.z * c.y) + a.y * (b.z * c.x - b.x * c.z) + a.z * (b.x * c.y - b.y * c.x)
+}

@@ -1,0 +1,55 @@
+import ./fixtures { grid_node, steel_gear, steel_shaft }
+import ./mesh { ElementNumber }
+
+fn inside(element: Element) -> Member { Member { element, stress: none } }
+
+fn solid(points: [(Int, Int, Int)]) -> Element {
+  corners = points.map(((x, y, z)) => grid_node(x, y, z))
+  Element { number: ElementNumber(1), group: steel_gear, corners }
+}
+
+const shapes: List<List<(Int, Int, Int)>> = [
+  [(0, 0, 0), (1, 0, 0), (0, 1, 0), (0, 0, 1)],
+  [(0, 0, 0), (2, 0, 0), (2, 2, 0), (0, 2, 0), (1, 1, 1)],
+  [(0, 0, 0), (1, 0, 0), (0, 1, 0), (0, 0, 1), (1, 0, 1), (0, 1, 1)],
+  [(0, 0, 0), (1, 0, 0), (1, 1, 0), (0, 1, 0), (0, 0, 1), (1, 0, 1), (1, 1, 1), (0, 1, 1)],
+]
+
+test "every shape's faces close up and face outward, even if it's mirrored" {
+  points = shapes[each(0..4)]
+  element = solid(if each(false, true) { points.map(((x, y, z)) => (9 - x, y, z)) } else { points })
+  var edges = List<(Size, Size)>()
+  for face in outer_faces([inside(element)]) {
+    around = face.slots.map(slot => offset(element.corners[slot].position, element.center()))
+    expect triple_product(around[0], around[1], around[2]) > 0.0
+    for at, slot in face.slots { edges.push((slot, face.slots[(at + 1) % face.slots.size])) }
+  }
+
+  expect Set.of(edges.map(edge => edge.0)).size == points.size
+  expect Set.of(edges).size == edges.size
+  expect edges.all(((from, to)) => edges.has((to, from)))
+}
+
+test "a face between two elements of the region isn't outer, even between parts" {
+  second = fixtures.brick(2, each(steel_gear, steel_shaft), 1)
+  faces = outer_faces([inside(fixtures.brick(1, steel_gear, 0)), inside(second)])
+  expect faces.size == 10
+  expect faces.all(face => face.kind == :surface)
+}
+
+test "a face that was shared with a neighbor is a cut" {
+  neighbor = Member { ..inside(fixtures.brick(1, steel_gear, 0)), is_inside: false }
+  faces = outer_faces([neighbor, inside(fixtures.brick(2, steel_gear, 1))])
+  expect faces.size == 6
+  expect faces.filter(face => face.kind == :cut)
+    == [OuterFace { member: 1, slots: [3, 0, 4, 7], kind: :cut }]
+}
+
+test "different shapes share faces, but a triangle is never a quadrilateral" {
+  cube = inside(fixtures.brick(1, steel_gear, 0))
+  roof = inside(solid([(0, 0, 1), (0, 1, 1), (1, 1, 1), (1, 0, 1), (0, 0, 2)]))
+  dormer = inside(solid([(0, 0, 2), (1, 0, 1), (1, 1, 1), (2, 0, 2)]))
+  half_roof = inside(solid([(0, 0, 1), (0, 1, 1), (1, 0, 1), (0, 0, 2)]))
+  expect outer_faces([cube, roof, dormer]).size == 6 + 5 + 4 - 4
+  expect outer_faces([cube, half_roof]).size == 6 + 4
+}
