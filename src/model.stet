@@ -1,0 +1,120 @@
+// The compact model of a region. Its tables refer to each other by row, and keep the analysis's
+// own numbers beside that.
+import bytes { Bytes }
+import ./averaging { Place }
+import ./faces { FaceKind }
+import ./mesh { Element, ElementNumber, Group, Member, Node }
+import ./records { LoadCase }
+import ./stress { Stress }
+
+const magic = "GEARCUT1"
+
+// One load case of the combination.
+pub data Term { load_case: LoadCase, factor: F64 }
+
+// A node as one group sees it. It has no stress if a result that it depends on is missing.
+pub data Point { node: Node, group: Group, stress: Stress? }
+
+// `corners` are rows of the model's points, and `solid` is a row of its solids.
+pub data Solid { number: ElementNumber, group: Group, corners: List<Size> }
+pub data Face { solid: Size, corners: List<Size>, kind: FaceKind }
+
+pub data Model {
+  combination: List<Term>,
+  points: List<Point>,
+  solids: List<Solid>,
+  faces: List<Face>,
+}
+
+Model is Bytes { is_saved = true }
+
+// The members outside the region aren't kept. They only count toward its stresses and cut faces.
+pub fn build(combination: [Term], members: [Member]) -> Model {
+  inside = members.filter_map(member => if member.is_inside { member.element } else { none })
+  (points, solids) = renumber(inside, averaging.tally(members))
+  outer = faces.outer_faces(members)
+
+  var solid_rows = Map<ElementNumber, Size>()
+  for row, solid in solids { solid_rows[solid.number] = row }
+
+  model_faces = outer.map(face => {
+    solid = solid_rows[members[face.member].element.number]
+    Face { solid, corners: face.slots.map(slot => solids[solid].corners[slot]), kind: face.kind }
+  })
+
+  Model { combination, points, solids, faces: model_faces }
+}
+
+fn renumber(
+  elements: [Element],
+  tallies: Map<Place, averaging.Tally>,
+) -> (List<Point>, List<Solid>) {
+  // Every element keeps its number, its group and its nodes' numbers.
+  claim result.1.size == elements.size
+  claim every row in 0..elements.size { stands_for(result.1[row], elements[row], result.0) }
+
+  // Each point has the value of its own node and group.
+  claim every point in result.0 { has_own_value(point, tallies) }
+
+  var table = PointTable {}, solids = List<Solid>()
+  for element in elements {
+    corners = element.corners.map(node => table.row_of(node, element.group, tallies))
+    solids.push(Solid { number: element.number, group: element.group, corners })
+  }
+
+  (table.points, solids)
+}
+
+type PointTable { points: List<Point> = [], rows: Map<Place, Size> = Map() }
+  claim every place, row in @rows { row < @points.size and place_of(@points[row]) == place }
+
+// Adds the point if it's new.
+fn PointTable.row_of(
+  edit self,
+  node: Node,
+  group: Group,
+  tallies: Map<Place, averaging.Tally>,
+) -> Size {
+  place = Place { node: node.number, group }
+  if @rows.get(place) is some(row) { return row }
+
+  @rows[place] = @points.size
+  @points.push(Point { node, group, stress: tallies[place].mean() })
+  @points.size - 1
+}
+
+spec fn place_of(point: Point) -> Place { Place { node: point.node.number, group: point.group } }
+
+spec fn has_own_value(point: Point, tallies: Map<Place, averaging.Tally>) -> Bool {
+  tallies.get(place_of(point)) is some(tally) and identical(point.stress, tally.mean())
+}
+
+spec fn stands_for(solid: Solid, element: Element, points: [Point]) -> Bool {
+  solid.number == element.number
+    and solid.group == element.group
+    and solid.corners.size == element.corners.size
+    and every slot, row in solid.corners {
+      row < points.size
+        and points[row].node.number == element.corners[slot].number
+        and points[row].group == element.group
+    }
+}
+
+pub fn Model.encode(self) -> List<u8> {
+  var saved = copy magic.bytes
+  bytes.encode_to(self, edit saved)
+  saved
+}
+
+// Returns none unless the bytes are a whole model.
+pub fn decode(saved: [u8]) -> Model? {
+  model = try bytes.try_decode<Model>(try saved.strip_prefix(magic))
+  if model.has_valid_rows() { model } else { none }
+}
+
+fn Model.has_valid_rows(self) -> Bool {
+  @solids.all(solid => solid.corners.all(row => row < @points.size))
+    and @faces.all(
+      face => face.solid < @solids.size and face.corners.all(row => row < @points.size)
+    )
+}
