@@ -2,31 +2,110 @@
 import cli
 import io
 import system
+import ./extraction { Factored, Mismatch }
 import ./info
+import ./ranking { Overflow }
 import ./records { Damage }
+import ./region { Arc, Axis, Range, Region }
+import ./report
 import ./result_file
 
 // Cuts one region out of a gearbox's stress results.
 type Command =
-  | info(results: cli.File)  // list a result file's parts, materials and load cases
+  | info(results: cli.File)              // list a result file's parts, materials and load cases
+  | extract(results: cli.File, Extract)  // save a region's model, and list its highest stresses
+
+data Extract {
+  out: cli.File,  // where to save the model
+  cases: Cases,  // add this load case, times the factor
+  top: Size = 10,  // how many places to list
+  parts: List<u32>,  // keep only these parts
+  materials: List<u32>,  // keep only these materials
+  x: Range?,  // keep only elements whose center has its x in this range
+  y: Range?,  // the same for y
+  z: Range?,  // the same for z
+  radius: Range?,  // the same for the distance from the axis
+  angle: Arc?,  // the same for the angle around the axis, in degrees counterclockwise from x
+  axis: Axis = Axis { x: 0.0, y: 0.0 },  // the axis, which is parallel to z
+}
+
+type Cases = List<Factored>
+  where it.size > 0 and not has_repeats(it), "is needed, once for each load case"
+
+fn has_repeats(cases: [Factored]) -> Bool {
+  Set.of(cases.map(factored => factored.case_number)).size < cases.size
+}
 
 Command is cli.Cli
 
+Extract is cli.Cli {
+  out as "-o --out MODEL"
+  cases as "--case CASE=FACTOR"
+  parts as "--part"
+  materials as "--material"
+  x as "--x LOW:HIGH"
+  y as "--y LOW:HIGH"
+  z as "--z LOW:HIGH"
+  radius as "--radius LOW:HIGH"
+  angle as "--angle FROM:TO"
+  axis as "--axis X,Y"
+}
+
 const exit_failed = 1
+const exit_incomplete = 3
+
+type Refusal = out_is_input
+
+fn Extract.region(self) -> Region {
+  Region {
+    parts: @parts,
+    materials: @materials,
+    x: @x,
+    y: @y,
+    z: @z,
+    radius: @radius,
+    angle: @angle,
+    axis: @axis,
+  }
+}
+
+fn extract(input: Path, out: Path, options: Extract) -> u8 {
+  // Nothing is saved until the output is known not to be the result file.
+  claim before io.save(saved, _) { io.is_same_file(input, saved) returned false }
+
+  if io.is_same_file(input, out) { fail Refusal.out_is_input }
+
+  model = result_file.with_open(input, results => {
+    extraction.extract(results, options.region(), options.cases)
+  })
+
+  spots = ranking.hot_spots(model.points, options.top)
+  io.save(out, model.encode())
+  io.write_stdout(report.describe(model, spots))
+  if model.unknown_count() > 0 {
+    return io.report(exit_incomplete, "gearcut: the model was saved, but some results are missing")
+  }
+
+  0
+}
 
 fn run(command: Command) -> u8 {
   match command {
     :info(results) => io.write_stdout(result_file.with_open(results.path(), info.describe))
+    :extract(results, options) => return extract(results.path(), options.out.path(), options)
   }
 
   0
 }
 
 fn main() -> u8 {
-  command = cli.read<Command>("gearcut") catch e { return cli.report(e) }
+  command = cli.read<Command>("gearcut", reject_repeats: true) catch e { return cli.report(e) }
   run(command) catch e {
     message = match e {
       Damage(damage) => "can't use the result file: {damage.message()}"
+      Mismatch(mismatch) => mismatch.message()
+      Overflow(overflow) => "the factors make the stress at node {u32(overflow.node)} too large"
+      Refusal(:out_is_input) => "--out would overwrite the result file"
       io.Error(error) => "{error}"
     }
 

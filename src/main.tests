@@ -1,5 +1,7 @@
 // These tests run the real main on a simulated machine.
-import server/scenarios { CommandResult, run_command, write_file }
+import server/scenarios {
+  CommandResult, check_all_or_nothing, read_file_bytes, run_command, write_file,
+}
 import ./fixtures { Case, bar_file, brick, file_of, steel_gear }
 
 fn with_bar(scene: fn()) {
@@ -62,5 +64,91 @@ test "a number that's used twice is refused" with scenarios {
     load_case = Case { number: 3, name: "torque", results: [] }
     expect info_of(file_of([], [load_case, load_case]))
       == damaged("there's more than one load case 3")
+  })
+}
+
+fn extract_bar(options: Str) -> CommandResult {
+  run_command("extract bar.gsr -o cut.gsm {options}")
+}
+
+test "extract combines the cases, and lists each side of a border on its own" with scenarios {
+  // The elements' combined stresses are 180, 540 and 88, and the fourth has no result.
+  expected = """
+    Region: 1 element, 8 points, 6 outer faces (2 cut)
+    Loads: 2 * case 10 (torque) + 2 * case 20 (press fit)
+
+    Rank  Von Mises  Node  Part  Material  x  y  z
+       1        540  1200     1         1  2  0  0
+       2        540  1201     1         1  2  0  1
+       3        540  1210     1         1  2  1  0
+       4        540  1211     1         1  2  1  1
+       5        360  1100     1         1  1  0  0
+
+    """
+  with_bar(() => {
+    expect extract_bar("--case 10=2 --case 20=2 --x 1:2 --top 5")
+      == CommandResult { stdout: expected }
+  })
+}
+
+test "a missing result is reported, and has its own exit code" with scenarios {
+  stdout = """
+    Region: 1 element, 8 points, 6 outer faces (2 cut)
+    Loads: 1 * case 10 (torque) + -1 * case 20 (press fit)
+
+    Rank  Von Mises  Node  Part  Material  x  y  z
+       1         36  1200     2         1  2  0  0
+
+    INCOMPLETE: results are missing for 4 of 8 points.
+    They have no value and aren't ranked, so the true peak may be higher.
+
+    """
+  stderr = "gearcut: the model was saved, but some results are missing\n"
+  with_bar(() => {
+    expect extract_bar("--case 10=1 --case 20=-1 --x 2:3 --top 1")
+      == CommandResult { exit_code: 3, stdout, stderr }
+    expect extract_bar("--case 10=1").exit_code == 0
+  })
+}
+
+test "a request that doesn't fit the file saves nothing" with scenarios {
+  with_bar(() => {
+    expect extract_bar("--case 10=1 --case 30=1") == failure("the file has no load case 30")
+    expect extract_bar("--case 10=1 --part 1 --part 9") == failure("the file has no part 9")
+    expect extract_bar("--case 10=1 --material 9") == failure("the file has no material 9")
+    expect extract_bar("--case 10=1 --part 2 --x -5:2")
+      == failure("no element has its center in that region")
+    expect extract_bar("--case 10=1e300")
+      == failure("the factors make the stress at node 1000 too large")
+    expect read_file_bytes("cut.gsm") is none
+  })
+}
+
+test "a wrong command line exits with 2" with scenarios {
+  options = each(
+    "",
+    "--case 10",
+    "--case 10=nan",
+    "--case 4294967306=1",
+    "--case 10=1 --case 10=2",
+    "--case 10=1 --x 2:1",
+    "--case 10=1 --x 0:1 --x 3:4",
+    "--case 10=1 --top -1",
+  )
+  with_bar(() => { expect extract_bar(options).exit_code == 2 })
+}
+
+test "the result file is never overwritten" with scenarios {
+  with_bar(() => {
+    expect run_command("extract bar.gsr --case 10=1 -o ./bar.gsr")
+      == failure("--out would overwrite the result file")
+    expect read_file_bytes("bar.gsr") == bar_file()
+  })
+}
+
+test "whatever fails, the model is the old one or the new one" with scenarios {
+  with_bar(() => {
+    expect extract_bar("--case 10=1 --part 1").exit_code == 0
+    check_all_or_nothing("extract bar.gsr -o cut.gsm --case 10=2")
   })
 }

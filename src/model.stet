@@ -100,6 +100,8 @@ spec fn stands_for(solid: Solid, element: Element, points: [Point]) -> Bool {
     }
 }
 
+pub fn Model.unknown_count(self) -> Int { @points.count(point => point.stress is none) }
+
 pub fn Model.encode(self) -> List<u8> {
   var saved = copy magic.bytes
   bytes.encode_to(self, edit saved)

@@ -3,8 +3,9 @@ import io
 import sorted/numbers
 import ./mesh { Element, Node }
 import ./records { Damage, Header, LoadCase }
+import ./stress { Stress }
 
-const records_per_block = 4096
+pub const records_per_block = 4096
 
 // An open file, whose size agrees with its header.
 pub type ResultFile { file: io.File, pub readonly header: Header }
@@ -89,6 +90,18 @@ pub fn ResultFile.cases(self) -> List<LoadCase> {
   cases
 }
 
+// Returns one load case's results for some rows of the element table, which are in rising order.
+// It reads everything between them, so pass rows that are close together.
+pub fn ResultFile.stresses(self, case_row: Int, rows: [Int]) -> List<Stress?> {
+  require 0 <= case_row < @header.case_count
+
+  (some(first), some(last)) = (rows.first(), rows.last()) else return []
+  size = records.result_size
+  block =
+    @read(@case_offset(case_row) + records.case_size + first * size, (last + 1 - first) * size)
+  rows.map(row => records.read_result(block.chunk(row - first, size)))
+}
+
 fn ResultFile.each_record(
   self,
   offset: Int,
@@ -99,7 +112,7 @@ fn ResultFile.each_record(
   for first in 0..count by records_per_block {
     block_count = min(records_per_block, count - first)
     block = @read(offset + first * size, block_count * size)
-    for at in 0..block_count { visit(first + at, block[at * size..(at + 1) * size]) }
+    for at in 0..block_count { visit(first + at, block.chunk(at, size)) }
   }
 }
 

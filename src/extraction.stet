@@ -1,0 +1,113 @@
+// Cuts a region out of a result file, and reads only the results that it needs.
+import ./mesh { Element, Group, Member, Node, NodeNumber }
+import ./model { Model, Term }
+import ./region { Region }
+import ./result_file { ResultFile }
+import ./stress { Load }
+
+// A load case that the designer asked for, written as 20=1.5.
+pub data Factored { case_number: u32, factor: F64 }
+
+pub Factored is Shown {
+  fn text(self) -> Text { "{@case_number}={@factor}" }
+}
+
+pub Factored is FromText {
+  misfit = "must be CASE=FACTOR, as in 20=1.5"
+
+  fn read(text: Str) -> Factored? {
+    (number, factor) = text.cut('=')
+    Factored { case_number: try u32.of(try number.to_u64()), factor: try (try factor).to_float() }
+  }
+}
+
+// The request doesn't fit this file.
+pub type Mismatch = no_case(u32) | no_part(u32) | no_material(u32) | empty_region
+
+pub fn Mismatch.message(self) -> Text {
+  match self {
+    :no_case(number) => "the file has no load case {number}"
+    :no_part(number) => "the file has no part {number}"
+    :no_material(number) => "the file has no material {number}"
+    :empty_region => "no element has its center in that region"
+  }
+}
+
+// A term of the combination, or an element, with its row in the file.
+data TermRow { row: Int, term: Term }
+data ElementRow { row: Int, element: Element, is_inside: Bool }
+
+pub fn extract(results: ResultFile, region: Region, wanted: [Factored]) -> Model {
+  terms = find_terms(results, wanted)
+  members = read_members(results, find_elements(results, region), terms)
+  model.build(terms.map(found => found.term), members)
+}
+
+fn find_terms(results: ResultFile, wanted: [Factored]) -> List<TermRow> {
+  cases = results.cases()
+  wanted.map(factored => {
+    number = factored.case_number
+    row = cases.find_where(load_case => load_case.number == number)
+      else fail Mismatch.no_case(number)
+    TermRow { row, term: Term { load_case: cases[row], factor: factored.factor } }
+  })
+}
+
+// Returns the region's elements and their neighbors, in the file's order. A neighbor may come
+// before the element that it touches, so this takes two passes.
+fn find_elements(results: ResultFile, region: Region) -> List<ElementRow> {
+  nodes = results.nodes()
+  region_nodes = nodes_of_region(results, nodes, region)
+
+  var found = List<ElementRow>()
+  results.each_element(nodes, (row, element) => {
+    if element.corners.any(corner => region_nodes.has(corner.number)) {
+      found.push(ElementRow { row, element, is_inside: region.contains(element) })
+    }
+  })
+
+  found
+}
+
+fn nodes_of_region(results: ResultFile, nodes: [Node], region: Region) -> Set<NodeNumber> {
+  var region_nodes = Set<NodeNumber>(), groups = Set<Group>()
+  results.each_element(nodes, (_, element) => {
+    groups.add(element.group)
+    if region.contains(element) {
+      for corner in element.corners { region_nodes.add(corner.number) }
+    }
+  })
+
+  // A mistyped number beside a good one would otherwise leave a part out unnoticed.
+  for part in region.parts {
+    if not groups.any(group => group.part == part) { fail Mismatch.no_part(part) }
+  }
+
+  for material in region.materials {
+    if not groups.any(group => group.material == material) { fail Mismatch.no_material(material) }
+  }
+
+  if region_nodes.is_empty() { fail Mismatch.empty_region }
+  region_nodes
+}
+
+fn read_members(results: ResultFile, elements: [ElementRow], terms: [TermRow]) -> List<Member> {
+  var members = List<Member>()
+  for block in elements.chunks_by(found => found.row / result_file.records_per_block) {
+    rows = block.map(found => found.row)
+    by_term = terms.map(term => results.stresses(term.row, rows))
+    for at, found in block {
+      loads = List.filled_by(terms.size, term => {
+        Load { factor: terms[term].term.factor, stress: by_term[term][at] }
+      })
+
+      members.push(Member {
+        element: found.element,
+        stress: stress.combine(loads),
+        is_inside: found.is_inside,
+      })
+    }
+  }
+
+  members
+}

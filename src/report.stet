@@ -1,0 +1,52 @@
+// What the extract command prints.
+import printf
+import unicode
+import ./model { Model, Term }
+import ./ranking { HotSpot }
+
+pub fn describe(model: Model, spots: [HotSpot]) -> Text {
+  var sections = [summary(model)].list()
+  if not spots.is_empty() { sections.push(hot_spot_table(spots)) }
+  if model.unknown_count() > 0 { sections.push(warning(model)) }
+  sections.join("\n")
+}
+
+fn summary(model: Model) -> Text {
+  elements = model.solids.size.with_noun("element", "elements")
+  cuts = model.faces.count(face => face.kind == :cut)
+  "Region: {elements}, {model.points.size} points, {model.faces.size} outer faces ({cuts} cut)\n"
+    + "Loads: {model.combination.map(term_text).join(" + ")}\n"
+}
+
+fn term_text(term: Term) -> Text {
+  name = printf.replace_control_chars(term.load_case.name)
+  "{term.factor} * case {term.load_case.number}" + if name.is_empty() { "" } else { " ({name})" }
+}
+
+fn hot_spot_table(spots: [HotSpot]) -> Text {
+  var rows: List<List<Text>> = [["Rank", "Von Mises", "Node", "Part", "Material", "x", "y", "z"]]
+  for at, spot in spots {
+    node = spot.point.node
+    group = spot.point.group
+    rows.push([
+      "{at + 1}",
+      rounded(spot.severity),
+      "{u32(node.number)}",
+      "{group.part}",
+      "{group.material}",
+      rounded(node.position.x),
+      rounded(node.position.y),
+      rounded(node.position.z),
+    ])
+  }
+
+  unicode.format_table(rows, [unicode.Align.right; 8])
+}
+
+// Significant digits suit any units, as fixed places wouldn't.
+fn rounded(value: F64) -> Text { printf.format_double(value, 'g', 6) }
+
+fn warning(model: Model) -> Text {
+  "INCOMPLETE: results are missing for {model.unknown_count()} of {model.points.size} points.\n"
+    + "They have no value and aren't ranked, so the true peak may be higher.\n"
+}
