@@ -1,5 +1,6 @@
 // Cuts a region out of a result file, and reads only the results that it needs.
-import ./mesh { Element, Group, Member, Node, NodeNumber }
+import ./averaging { Place }
+import ./mesh { Element, ElementNumber, Group, Member, Node, NodeNumber }
 import ./model { Model, Term }
 import ./region { Region }
 import ./result_file { ResultFile }
@@ -37,10 +38,16 @@ pub fn Mismatch.message(self) -> Text {
 data TermRow { row: Int, term: Term }
 data ElementRow { row: Int, element: Element, is_inside: Bool }
 
-pub fn extract(results: ResultFile, region: Region, wanted: [Factored]) -> Model {
+// The elements that a load case has no result for, and that the model's values depend on.
+pub data Gap { case_number: u32, elements: List<ElementNumber> }
+pub data Extraction { model: Model, gaps: List<Gap> }
+
+pub fn extract(results: ResultFile, region: Region, wanted: [Factored]) -> Extraction {
   terms = find_terms(results, wanted)
-  members = read_members(results, find_elements(results, region), terms)
-  model.build(terms.map(found => found.term), members)
+  (members, missing) = read_members(results, find_elements(results, region), terms)
+  cut = model.build(terms.map(found => found.term), members)
+  gaps = find_gaps(cut, members, missing)
+  Extraction { model: cut, gaps }
 }
 
 fn find_terms(results: ResultFile, wanted: [Factored]) -> List<TermRow> {
@@ -91,8 +98,13 @@ fn nodes_of_region(results: ResultFile, nodes: [Node], region: Region) -> Set<No
   region_nodes
 }
 
-fn read_members(results: ResultFile, elements: [ElementRow], terms: [TermRow]) -> List<Member> {
-  var members = List<Member>()
+// Also returns, for each term, the positions of the members that it has no result for.
+fn read_members(
+  results: ResultFile,
+  elements: [ElementRow],
+  terms: [TermRow],
+) -> (List<Member>, List<List<Size>>) {
+  var members = List<Member>(), missing = terms.map(_ => List<Size>())
   for block in elements.chunks_by(found => found.row / result_file.records_per_block) {
     rows = block.map(found => found.row)
     by_term = terms.map(term => results.stresses(term.row, rows))
@@ -100,6 +112,10 @@ fn read_members(results: ResultFile, elements: [ElementRow], terms: [TermRow]) -
       loads = List.filled_by(terms.size, term => {
         Load { factor: terms[term].term.factor, stress: by_term[term][at] }
       })
+
+      for term, load in loads {
+        if load.stress is none { missing[term].push(members.size) }
+      }
 
       members.push(Member {
         element: found.element,
@@ -109,5 +125,29 @@ fn read_members(results: ResultFile, elements: [ElementRow], terms: [TermRow]) -
     }
   }
 
-  members
+  (members, missing)
+}
+
+// A neighbor of another part or material affects no value, so its missing results aren't gaps.
+fn find_gaps(cut: Model, members: [Member], missing: [List<Size>]) -> List<Gap> {
+  var unknown = Set<Place>(), gaps = List<Gap>()
+  for point in cut.points {
+    if point.stress is none {
+      unknown.add(Place { node: point.node.number, group: point.group })
+    }
+  }
+
+  for term, positions in missing {
+    elements = positions.filter_map(at => {
+      element = members[at].element
+      matters =
+        element.corners.any(node => unknown.has(Place { node: node.number, group: element.group }))
+      if matters { element.number } else { none }
+    })
+
+    case_number = cut.combination[term].load_case.number
+    if not elements.is_empty() { gaps.push(Gap { case_number, elements }) }
+  }
+
+  gaps
 }

@@ -2,7 +2,7 @@
 import cli
 import io
 import system
-import ./extraction { Factored, Mismatch }
+import ./extraction { Extraction, Factored, Mismatch }
 import ./info
 import ./ranking { Overflow }
 import ./records { Damage }
@@ -75,13 +75,13 @@ fn extract(input: Path, out: Path, options: Extract) -> u8 {
 
   if io.is_same_file(input, out) { fail Refusal.out_is_input }
 
-  model = result_file.with_open(input, results => {
+  Extraction { model, gaps } = result_file.with_open(input, results => {
     extraction.extract(results, options.region(), options.cases)
   })
 
   spots = ranking.hot_spots(model.points, options.top)
   io.save(out, model.encode())
-  io.write_stdout(report.describe(model, spots))
+  io.write_stdout(report.describe(model, spots, gaps))
   if model.unknown_count() > 0 {
     return io.report(exit_incomplete, "gearcut: the model was saved, but some results are missing")
   }

@@ -2,7 +2,7 @@
 import server/scenarios {
   CommandResult, check_all_or_nothing, read_file_bytes, run_command, write_file,
 }
-import ./fixtures { Case, bar_file, brick, file_of, steel_gear }
+import ./fixtures { Case, bar_file, brick, file_of, steel_gear, steel_shaft, tension }
 
 fn with_bar(scene: fn()) {
   scenarios.run(main, autostart: false, files: [("bar.gsr", bar_file())], scene)
@@ -101,6 +101,7 @@ test "a missing result is reported, and has its own exit code" with scenarios {
 
     INCOMPLETE: results are missing for 4 of 8 points.
     They have no value and aren't ranked, so the true peak may be higher.
+    Case 20 has no result for 1 element: 8
 
     """
   stderr = "gearcut: the model was saved, but some results are missing\n"
@@ -108,6 +109,30 @@ test "a missing result is reported, and has its own exit code" with scenarios {
     expect extract_bar("--case 10=1 --case 20=-1 --x 2:3 --top 1")
       == CommandResult { exit_code: 3, stdout, stderr }
     expect extract_bar("--case 10=1").exit_code == 0
+  })
+}
+
+test "a neighbor's missing result is only a gap if it belongs with the region" with scenarios {
+  elements = [brick(1, steel_shaft, 0), brick(2, steel_gear, 1), brick(3, steel_gear, 2)]
+  with_bar(() => {
+    write_file("bar.gsr", file_of(elements, [
+      Case { number: 1, name: "", results: [none, tension(5.0), tension(5.0)] },
+      Case { number: 2, name: "", results: [none, tension(5.0), none] },
+    ]))
+    expect extract_bar("--case 1=1 --x 1:2").exit_code == 0
+    expect extract_bar("--case 1=1 --case 2=1 --x 1:2").stdout
+      .ends_with("may be higher.\nCase 2 has no result for 1 element: 3\n")
+  })
+}
+
+test "a long list of missing results is counted, and cut short" with scenarios {
+  elements = List.filled_by(11, at => brick(u32(at), steel_gear, at))
+  with_bar(() => {
+    write_file("bar.gsr", file_of(elements, [
+      Case { number: 1, name: "", results: elements.map(_ => none) },
+    ]))
+    expect extract_bar("--case 1=1").stdout
+      .ends_with("Case 1 has no result for 11 elements: 0, 1, 2, 3, 4, 5, 6, 7, 8, 9, ...\n")
   })
 }
 

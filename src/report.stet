@@ -1,13 +1,16 @@
 // What the extract command prints.
 import printf
 import unicode
+import ./extraction { Gap }
 import ./model { Model, Term }
 import ./ranking { HotSpot }
 
-pub fn describe(model: Model, spots: [HotSpot]) -> Text {
+const max_listed_elements = 10
+
+pub fn describe(model: Model, spots: [HotSpot], gaps: [Gap]) -> Text {
   var sections = [summary(model)].list()
   if not spots.is_empty() { sections.push(hot_spot_table(spots)) }
-  if model.unknown_count() > 0 { sections.push(warning(model)) }
+  if model.unknown_count() > 0 { sections.push(warning(model, gaps)) }
   sections.join("\n")
 }
 
@@ -46,7 +49,15 @@ fn hot_spot_table(spots: [HotSpot]) -> Text {
 // Significant digits suit any units, as fixed places wouldn't.
 fn rounded(value: F64) -> Text { printf.format_double(value, 'g', 6) }
 
-fn warning(model: Model) -> Text {
+fn warning(model: Model, gaps: [Gap]) -> Text {
   "INCOMPLETE: results are missing for {model.unknown_count()} of {model.points.size} points.\n"
     + "They have no value and aren't ranked, so the true peak may be higher.\n"
+    + gaps.map(gap_text).join("")
+}
+
+fn gap_text(gap: Gap) -> Text {
+  count = gap.elements.size.with_noun("element", "elements")
+  listed = gap.elements.first_items(max_listed_elements).map(number => "{u32(number)}")
+  rest = if listed.size < gap.elements.size { ", ..." } else { "" }
+  "Case {gap.case_number} has no result for {count}: {listed.join(", ")}{rest}\n"
 }
