@@ -4,16 +4,19 @@ import io
 import system
 import ./extraction { Extraction, Factored, Mismatch }
 import ./info
+import ./model as compact
 import ./ranking { Overflow }
 import ./records { Damage }
 import ./region { Arc, Axis, Range, Region }
 import ./report
 import ./result_file
+import ./tables { Table }
 
 // Cuts one region out of a gearbox's stress results.
 type Command =
   | info(results: cli.File)              // list a result file's parts, materials and load cases
   | extract(results: cli.File, Extract)  // save a region's model, and list its highest stresses
+  | show(model: cli.File, table: Table)  // print one of a saved model's tables as CSV
 
 data Extract {
   out: cli.File,  // where to save the model
@@ -54,7 +57,10 @@ Extract is cli.Cli {
 const exit_failed = 1
 const exit_incomplete = 3
 
-type Refusal = out_is_input
+table Refusal  | message: Str {
+  out_is_input | "--out would overwrite the result file"
+  not_a_model  | "that file isn't a model that extract saved, or it's damaged"
+}
 
 fn Extract.region(self) -> Region {
   Region {
@@ -89,10 +95,16 @@ fn extract(input: Path, out: Path, options: Extract) -> u8 {
   0
 }
 
+fn show(path: Path, wanted: Table) {
+  model = compact.decode(io.read(path)) else fail Refusal.not_a_model
+  io.with_stdout(add => tables.print(model, wanted, add))
+}
+
 fn run(command: Command) -> u8 {
   match command {
     :info(results) => io.write_stdout(result_file.with_open(results.path(), info.describe))
     :extract(results, options) => return extract(results.path(), options.out.path(), options)
+    :show(model, wanted) => show(model.path(), wanted)
   }
 
   0
@@ -105,7 +117,7 @@ fn main() -> u8 {
       Damage(damage) => "can't use the result file: {damage.message()}"
       Mismatch(mismatch) => mismatch.message()
       Overflow(overflow) => "the factors make the stress at node {u32(overflow.node)} too large"
-      Refusal(:out_is_input) => "--out would overwrite the result file"
+      Refusal(refusal) => refusal.message
       io.Error(error) => "{error}"
     }
 

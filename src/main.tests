@@ -177,3 +177,34 @@ test "whatever fails, the model is the old one or the new one" with scenarios {
     check_all_or_nothing("extract bar.gsr -o cut.gsm --case 10=2")
   })
 }
+
+fn shown(name: Str) -> List<Text> {
+  run_command("show cut.gsm {name}").stdout.lines().map(line => copy line)
+}
+
+test "show prints a model's tables, with the original numbers" with scenarios {
+  with_bar(() => {
+    expect extract_bar("--case 10=1 --case 20=-0.5 --x 2:3").exit_code == 3
+    expect shown("points")[..3] == [
+      "point,node,part,material,x,y,z,xx,yy,zz,xy,yz,zx,von_mises",
+      "0,1200,2,1,2,0,0,38,0,0,0,0,0,38",
+      "1,1300,2,1,3,0,0,NaN,NaN,NaN,NaN,NaN,NaN,NaN",
+    ]
+    expect shown("elements") == [
+      "element,part,material,points,nodes",
+      "903,2,1,0 1 2 3 4 5 6 7,1200 1300 1310 1210 1201 1301 1311 1211",
+    ]
+    expect shown("faces") == [
+      "element,kind,points,nodes",
+      "903,surface,0 3 2 1,1200 1210 1310 1300",
+      "903,surface,4 5 6 7,1201 1301 1311 1211",
+      "903,surface,0 1 5 4,1200 1300 1301 1201",
+      "903,cut,1 2 6 5,1300 1310 1311 1301",
+      "903,surface,2 3 7 6,1310 1210 1211 1311",
+      "903,cut,3 0 4 7,1210 1200 1201 1211",
+    ]
+    expect shown("loads") == ["case,factor,name", "10,1,torque", "20,-0.5,press fit"]
+    expect run_command("show bar.gsr points")
+      == failure("that file isn't a model that extract saved, or it's damaged")
+  })
+}
