@@ -10,6 +10,7 @@ import ./records { Damage }
 import ./region { Arc, Axis, Range, Region }
 import ./report
 import ./result_file
+import ./sample
 import ./tables { Table }
 
 // Cuts one region out of a gearbox's stress results.
@@ -17,6 +18,7 @@ type Command =
   | info(results: cli.File)              // list a result file's parts, materials and load cases
   | extract(results: cli.File, Extract)  // save a region's model, and list its highest stresses
   | show(model: cli.File, table: Table)  // print one of a saved model's tables as CSV
+  | sample(Sample)                       // make up a result file for a gear with 24 teeth
 
 data Extract {
   out: cli.File,  // where to save the model
@@ -39,7 +41,13 @@ fn has_repeats(cases: [Factored]) -> Bool {
   Set.of(cases.map(factored => factored.case_number)).size < cases.size
 }
 
+data Sample {
+  out: cli.File,              // where to save the result file
+  detail: sample.Detail = 2,  // the gear has 1,296 times the cube of this many elements
+}
+
 Command is cli.Cli
+Sample is cli.Cli { out as "-o --out RESULTS" }
 
 Extract is cli.Cli {
   out as "-o --out MODEL"
@@ -100,11 +108,18 @@ fn show(path: Path, wanted: Table) {
   io.with_stdout(add => tables.print(model, wanted, add))
 }
 
+// A file that's already there may be a real analysis, so it's left alone.
+fn save_sample(out: Path, detail: sample.Detail) {
+  if io.exists(out) { fail io.error(out, :exists) }
+  io.save_with(out, add => sample.write(detail, add))
+}
+
 fn run(command: Command) -> u8 {
   match command {
     :info(results) => io.write_stdout(result_file.with_open(results.path(), info.describe))
     :extract(results, options) => return extract(results.path(), options.out.path(), options)
     :show(model, wanted) => show(model.path(), wanted)
+    :sample(options) => save_sample(options.out.path(), options.detail)
   }
 
   0

@@ -208,3 +208,21 @@ test "show prints a model's tables, with the original numbers" with scenarios {
       == failure("that file isn't a model that extract saved, or it's damaged")
   })
 }
+
+test "one tooth can be cut from the sample gear" with scenarios {
+  with_bar(() => {
+    expect run_command("sample -o gear.gsr --detail 1") == CommandResult {}
+    tooth = run_command("extract gear.gsr -o cut.gsm --case 1=1 --angle -7.5:7.5 --radius 43:60")
+
+    // The tooth is 3 by 2 by 3 bricks, and was joined to the ring by 2 by 3 faces.
+    expect tooth.stdout.starts_with("Region: 18 elements, 48 points, 42 outer faces (6 cut)\n")
+    expect tooth.exit_code == 0
+  })
+}
+
+test "a sample never replaces a file" with scenarios {
+  with_bar(() => {
+    expect run_command("sample -o bar.gsr") == failure("\"bar.gsr\": it already exists")
+    expect read_file_bytes("bar.gsr") == bar_file()
+  })
+}
