@@ -1,0 +1,196 @@
+#!/usr/bin/env python3
+"""Compares the built program with a slow, plain model that works on the whole mesh.
+
+The files are written from FORMAT.md alone. They mix all four shapes, in shuffled order and under
+scattered numbers, and the larger one is longer than the blocks that the program reads.
+"""
+import csv
+import itertools
+import math
+import os
+import random
+import struct
+import subprocess
+from collections import Counter, defaultdict, namedtuple
+from functools import cache
+
+Element = namedtuple("Element", "number part material corners")  # The corners are positions.
+
+CUBE = [(0, 0, 0), (2, 0, 0), (2, 2, 0), (0, 2, 0), (0, 0, 2), (2, 0, 2), (2, 2, 2), (0, 2, 2)]
+CUBE_SIDES = [(0, 1, 2, 3), (4, 5, 6, 7), (0, 1, 5, 4), (1, 2, 6, 5), (2, 3, 7, 6), (3, 0, 4, 7)]
+FILLINGS = [
+    [CUBE],
+    [[CUBE[i] for i in wedge] for wedge in [(0, 1, 2, 4, 5, 6), (0, 3, 2, 4, 7, 6)]],
+    [[CUBE[i] for i in side] + [(1, 1, 1)] for side in CUBE_SIDES],
+    [[CUBE[i] for i in (0, a, b, 6)] for a, b in [(1, 2), (3, 2), (3, 7), (4, 7), (4, 5), (1, 5)]],
+]
+COMPONENTS = ["xx", "yy", "zz", "xy", "yz", "zx"]
+
+
+def minus(a, b):
+    return tuple(p - q for p, q in zip(a, b))
+
+
+def height(plane, point):
+    """Is positive if the plane's first three points run counterclockwise, seen from the point."""
+    u, v, w = (minus(p, plane[0]) for p in (plane[1], plane[2], point))
+    return sum(w[i] * (u[i - 2] * v[i - 1] - u[i - 1] * v[i - 2]) for i in range(3))
+
+
+@cache
+def hull(corners):
+    """Finds a convex solid's faces by geometry, with no table of shapes."""
+    faces = set()
+    for plane in itertools.permutations(corners, 3):
+        if all(height(plane, corner) <= 0 for corner in corners):
+            faces.add(tuple(i for i, corner in enumerate(corners) if height(plane, corner) == 0))
+    return faces
+
+
+def faces_of(element):
+    shape = tuple(minus(corner, element.corners[0]) for corner in element.corners)
+    return [frozenset(element.corners[i] for i in face) for face in hull(shape)]
+
+
+def center(element):
+    return [sum(values) / len(values) for values in zip(*element.corners)]
+
+
+def von_mises(stress):
+    mean = sum(stress[:3]) / 3
+    return math.sqrt(1.5 * sum((s - mean) ** 2 for s in stress[:3]) + 3 * sum(s * s for s in stress[3:]))
+
+
+def make_analysis(rng, width):
+    solids = []
+    for origin in itertools.product(range(0, -2 * width, -2), repeat=3):
+        group = (rng.choice([4, 4, 9]), rng.choice([1, 1, 4]))
+        for solid in rng.choice(FILLINGS):
+            solids.append((*group, [minus(corner, origin) for corner in solid]))
+    rng.shuffle(solids)
+    elements = [Element(n, *solid) for n, solid in zip(rng.sample(range(2**32), len(solids)), solids)]
+    positions = sorted({corner for element in elements for corner in element.corners})
+    rng.shuffle(positions)
+    nodes = dict(zip(positions, rng.sample(range(2**32), len(positions))))
+    cases = {}
+    for number, gap_rate in [(30, 0), (7, 0.02), (12, 0)]:
+        cases[number] = {
+            element.number: None if rng.random() < gap_rate else [rng.randint(-999, 999) for _ in range(6)]
+            for element in elements
+        }
+    return nodes, elements, cases
+
+
+def save(nodes, elements, cases):
+    rows = {position: row for row, position in enumerate(nodes)}
+    with open("in.gsr", "wb") as file:
+        file.write(struct.pack("<8s3I", b"GEARSTR1", len(nodes), len(elements), len(cases)))
+        for position, number in nodes.items():
+            file.write(struct.pack("<I3f", number, *position))
+        for element in elements:
+            corners = [rows[corner] for corner in element.corners]
+            file.write(struct.pack("<12I", *element[:3], len(corners), *(corners + [2**32 - 1] * 4)[:8]))
+        for number, results in cases.items():
+            file.write(struct.pack("<I32s", number, b"a load"))
+            for result in results.values():
+                file.write(struct.pack("<B6f", result is not None, *(result or [77] * 6)))
+
+
+def run(*arguments):
+    return subprocess.run([os.environ["PROGRAM"], *arguments], capture_output=True, text=True)
+
+
+def table(name):
+    shown = run("show", "out.gsm", name)
+    assert shown.returncode == 0, shown.stderr
+    return list(csv.DictReader(shown.stdout.splitlines()))
+
+
+def numbers(cell):
+    return [int(word) for word in cell.split()]
+
+
+def expected_values(nodes, elements, cases, factors):
+    """Gives the stress, or None, at each node, part and material of the whole model."""
+    meeting = defaultdict(list)
+    for element in elements:
+        for corner in element.corners:
+            meeting[nodes[corner], element.part, element.material].append(element.number)
+    values = {}
+    for place, around in meeting.items():
+        loads = [(factor, cases[case][number]) for case, factor in factors.items() for number in around]
+        is_known = all(result is not None for _, result in loads)
+        values[place] = [sum(f * r[i] for f, r in loads) / len(around) for i in range(6)] if is_known else None
+    return values
+
+
+def check(nodes, elements, cases, factors, options, is_inside):
+    arguments = options.split() + [f"--case={case}={factor}" for case, factor in factors.items()]
+    extracted = run("extract", "in.gsr", "-o", "out.gsm", *arguments)
+    inside = [element for element in elements if is_inside(element)]
+    everywhere = expected_values(nodes, elements, cases, factors)
+    places = {(nodes[c], e.part, e.material) for e in inside for c in e.corners}
+    known = [place for place in places if everywhere[place] is not None]
+    assert extracted.returncode == (0 if len(known) == len(places) else 3), extracted
+
+    # The factors are exact in binary, so the components have to match to the last bit.
+    points = table("points")
+    place_at = [(int(row["node"]), int(row["part"]), int(row["material"])) for row in points]
+    assert sorted(place_at) == sorted(places)
+    for place, row in zip(place_at, points):
+        assert nodes[tuple(float(row[axis]) for axis in "xyz")] == place[0]
+        if everywhere[place] is None:
+            assert all(row[name] == "NaN" for name in COMPONENTS + ["von_mises"]), row
+        else:
+            assert [float(row[name]) for name in COMPONENTS] == everywhere[place], row
+            assert math.isclose(float(row["von_mises"]), von_mises(everywhere[place]), rel_tol=1e-12)
+
+    for element, row in zip(inside, table("elements"), strict=True):
+        assert [int(row[name]) for name in ["element", "part", "material"]] == list(element[:3])
+        assert numbers(row["nodes"]) == [nodes[corner] for corner in element.corners]
+        assert [place_at[at] for at in numbers(row["points"])] == [
+            (nodes[corner], element.part, element.material) for corner in element.corners
+        ]
+
+    check_faces(nodes, elements, inside)
+
+    worst = sorted(known, key=lambda place: (-von_mises(everywhere[place]), place))[:10]
+    listed = [line.split() for line in extracted.stdout.splitlines()[4:4 + len(worst)]]
+    assert [(row[1], *map(int, row[2:5])) for row in listed] == [
+        ("%.6g" % von_mises(everywhere[place]), *place) for place in worst
+    ], extracted.stdout
+
+
+def check_faces(nodes, elements, inside):
+    in_model = Counter(face for element in elements for face in faces_of(element))
+    in_region = Counter(face for element in inside for face in faces_of(element))
+    expected = Counter(
+        (element.number, face, "surface" if in_model[face] == 1 else "cut")
+        for element in inside for face in faces_of(element) if in_region[face] == 1
+    )
+    positions = {number: position for position, number in nodes.items()}
+    centers = {element.number: center(element) for element in inside}
+    found = Counter()
+    for row in table("faces"):
+        corners = [positions[number] for number in numbers(row["nodes"])]
+        found[int(row["element"]), frozenset(corners), row["kind"]] += 1
+        for start in range(len(corners)):
+            assert height(corners[start:] + corners[:start], centers[int(row["element"])]) < 0, row
+    assert found == expected
+
+
+def in_sector(element):
+    x, y, _ = minus(center(element), (1.1, 2.9, 0))
+    return 0.5 <= math.hypot(x, y) <= 9 and abs(math.degrees(math.atan2(y, x))) <= 50
+
+
+for seed, width in enumerate([3, 4, 14]):
+    analysis = make_analysis(random.Random(seed), width)
+    save(*analysis)
+    check(*analysis, {30: 1}, "", lambda element: True)
+    check(*analysis, {12: -0.5, 7: 0, 30: 2.25}, "--part 4 --z 0:3",
+          lambda element: element.part == 4 and center(element)[2] <= 3)
+    check(*analysis, {7: 1.5, 12: 1}, "--x 1:3 --y 2.5:5",
+          lambda element: 1 <= center(element)[0] <= 3 and 2.5 <= center(element)[1] <= 5)
+    check(*analysis, {12: 3, 30: -3}, "--axis 1.1,2.9 --radius 0.5:9 --angle 310:50 --material 1",
+          lambda element: element.material == 1 and in_sector(element))
