@@ -16,8 +16,10 @@ pub fn describe(model: Model, spots: [HotSpot], gaps: [Gap]) -> Text {
 
 fn summary(model: Model) -> Text {
   elements = model.solids.size.with_noun("element", "elements")
-  cuts = model.faces.count(face => face.kind == :cut)
-  "Region: {elements}, {model.points.size} points, {model.faces.size} outer faces ({cuts} cut)\n"
+  points = model.points.size.with_commas()
+  faces = model.faces.size.with_commas()
+  cuts = model.faces.count(face => face.kind == :cut).with_commas()
+  "Region: {elements}, {points} points, {faces} outer faces ({cuts} cut)\n"
     + "Loads: {model.combination.map(term_text).join(" + ")}\n"
 }
 
@@ -50,7 +52,8 @@ fn hot_spot_table(spots: [HotSpot]) -> Text {
 fn rounded(value: F64) -> Text { printf.format_double(value, 'g', 6) }
 
 fn warning(model: Model, gaps: [Gap]) -> Text {
-  "INCOMPLETE: results are missing for {model.unknown_count()} of {model.points.size} points.\n"
+  unknown = model.unknown_count().with_commas()
+  "INCOMPLETE: results are missing for {unknown} of {model.points.size.with_commas()} points.\n"
     + "They have no value and aren't ranked, so the true peak may be higher.\n"
     + gaps.map(gap_text).join("")
 }
