@@ -23,9 +23,7 @@ pub fn tally(members: [Member]) -> Map<Place, Tally> {
   }
 
   // A value is the mean of the elements of the place's own part and material, and of no others.
-  claim every place, found in result {
-    identical(found.mean(), mean_of(members.filter(member => meets(member, place))))
-  }
+  claim every place, found in result { identical(found.mean(), mean_at(members, place)) }
 
   // A missing result is never made up for, and nothing else leaves a place without a value.
   claim every place, found in result {
@@ -75,7 +73,11 @@ spec fn sum_of(members: [Member]) -> Stress? {
   added(sum_of(members[..members.size - 1]), last.stress)
 }
 
-spec fn mean_of(members: [Member]) -> Stress? { sum_of(members)?.divided_by(F64(members.size)) }
+// The mean, by component, of the members that meet at the place. It's none if any of them is.
+pub spec fn mean_at(members: [Member], place: Place) -> Stress? {
+  meeting = members.filter(member => meets(member, place))
+  sum_of(meeting)?.divided_by(F64(meeting.size))
+}
 
 spec fn is_tally_of(found: Tally?, members: [Member]) -> Bool {
   some(known) = found else return members.size == 0

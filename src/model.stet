@@ -30,7 +30,19 @@ Model is Bytes { is_saved = true }
 
 // The members outside the region aren't kept. They only count toward its stresses and cut faces.
 pub fn build(combination: [Term], members: [Member]) -> Model {
-  inside = members.filter_map(member => if member.is_inside { member.element } else { none })
+  // The model has the region's elements and no others, each under its own number and nodes.
+  spec region = members.filter(member => member.is_inside)
+  claim result.solids.size == region.size
+  claim every row in 0..region.size {
+    stands_for(result.solids[row], region[row].element, result.points)
+  }
+
+  // Each point has the mean of the elements of its own part and material that meet at its node.
+  claim every point in result.points {
+    identical(point.stress, averaging.mean_at(members, place_of(point)))
+  }
+
+  inside = members.filter(member => member.is_inside).map(member => member.element)
   (points, solids) = renumber(inside, averaging.tally(members))
   outer = faces.outer_faces(members)
 
@@ -103,6 +115,9 @@ spec fn stands_for(solid: Solid, element: Element, points: [Point]) -> Bool {
 pub fn Model.unknown_count(self) -> Int { @points.count(point => point.stress is none) }
 
 pub fn Model.encode(self) -> List<u8> {
+  // What's saved reads back as this model.
+  claim result.starts_with(magic) and bytes.spells(result[magic.size..], self)
+
   var saved = copy magic.bytes
   bytes.encode_to(self, edit saved)
   saved
