@@ -18,3 +18,16 @@ SPEC.md is a brief, so these were decided here. The owner may want another answe
 5. The outer faces are exactly those that no other element of the region shares.
 6. No place that's left off the list is more highly stressed than one that's on it.
 7. My result file is never overwritten, and a failed run never leaves half a model.
+
+## Other rules
+- An element's center is the mean of its corners. Elements are never split.
+- Each element at a node counts equally in the mean, whatever its size.
+- Two elements share a face if it has the same nodes in both, even if they're of different parts.
+  Two triangles against one quadrilateral don't match, so all three are outer faces.
+- Hot spots that tie are listed by node number, then part, then material. Ten are listed by default.
+- A load case that's given twice is refused, and so is a load case, part or material that the file
+  doesn't have, a region with no elements, and a factor that makes a stress overflow.
+- The report names up to ten missing elements for each load case, and counts them all. It includes
+  neighbors outside the region, if a point's value depends on them.
+- `extract` replaces an existing model. `sample` never replaces a file.
+- The result file has to be a regular file, and not a pipe.

@@ -17,7 +17,7 @@ import ./tables { Table }
 type Command =
   | info(results: cli.File)              // list a result file's parts, materials and load cases
   | extract(results: cli.File, Extract)  // save a region's model, and list its highest stresses
-  | show(model: cli.File, table: Table)  // print its points, elements, faces or loads as CSV
+  | show(model: cli.File, table: Table)  // print a model's points, elements, faces or loads as CSV
   | sample(Sample)                       // make up a result file for a gear with 24 teeth
 
 data Extract {
