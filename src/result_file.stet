@@ -21,7 +21,9 @@ pub fn with_open<T: Owned, E>(
 
 fn open(path: Path) -> ResultFile {
   file = io.open(path)
-  if file.stat().kind is not :file { fail file.error(:not_file) }
+  kind = file.stat().kind
+  if kind is :folder { fail file.error(:is_folder) }
+  if kind is not :file { fail file.error(:not_file) }
 
   first_record = file.read_exact(0, records.header_size) else fail Damage.wrong_format
   header = records.read_header(first_record)

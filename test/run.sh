@@ -22,6 +22,9 @@ echo 'this is some other kind of file' > notes.txt
 expect_exit 1 "$PROGRAM" info notes.txt
 expect_text err "it isn't a result file"
 
+expect_exit 1 "$PROGRAM" info .
+expect_text err folder
+
 mkfifo pipe
 expect_exit 1 "$PROGRAM" info pipe
 expect_text err "it's a pipe"
