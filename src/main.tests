@@ -125,6 +125,26 @@ test "a neighbor's missing result is only a gap if it belongs with the region" w
   })
 }
 
+test "each missing result is blamed on its own load case, in the order given" with scenarios {
+  elements = [brick(11, steel_gear, 0), brick(12, steel_gear, 1), brick(13, steel_gear, 2)]
+  known = tension(5.0)
+  blame = """
+    may be higher.
+    Case 3 has no result for 2 elements: 12, 13
+    Case 1 has no result for 2 elements: 11, 12
+
+    """
+  with_bar(() => {
+    write_file("bar.gsr", file_of(elements, [
+      Case { number: 1, name: "", results: [none, none, known] },
+      Case { number: 2, name: "", results: [known, known, known] },
+      Case { number: 3, name: "", results: [known, none, none] },
+      Case { number: 4, name: "", results: [none, none, none] },
+    ]))
+    expect extract_bar("--case 3=1 --case 1=0 --case 2=1").stdout.ends_with(blame)
+  })
+}
+
 test "a long list of missing results is counted, and cut short" with scenarios {
   elements = List.filled_by(11, at => brick(u32(at), steel_gear, at))
   with_bar(() => {

@@ -73,7 +73,7 @@ def make_analysis(rng, width):
     rng.shuffle(positions)
     nodes = dict(zip(positions, rng.sample(range(2**32), len(positions))))
     cases = {}
-    for number, gap_rate in [(30, 0), (7, 0.02), (12, 0)]:
+    for number, gap_rate in [(30, 0), (7, 0.02), (12, 0), (5, 0.001)]:
         cases[number] = {
             element.number: None if rng.random() < gap_rate else [rng.randint(-999, 999) for _ in range(6)]
             for element in elements
@@ -160,6 +160,27 @@ def check(nodes, elements, cases, factors, options, is_inside):
         ("%.6g" % von_mises(everywhere[place]), *place) for place in worst
     ], extracted.stdout
 
+    check_warning(nodes, elements, cases, factors, places, len(places) - len(known), extracted.stdout)
+
+
+def check_warning(nodes, elements, cases, factors, places, unknown_count, report):
+    """Each load case is blamed for just the elements that it lacks, and that meet at a point."""
+    needed = [e.number for e in elements if any((nodes[c], e.part, e.material) in places for c in e.corners)]
+    expected = []
+    for case in factors:
+        lacking = [str(number) for number in needed if cases[case][number] is None]
+        if lacking:
+            count = f"{len(lacking):,} element" + "s" * (len(lacking) > 1)
+            listed = lacking[:10] + ["..."] * (len(lacking) > 10)
+            expected.append(f"Case {case} has no result for {count}: {', '.join(listed)}")
+    if expected:
+        expected[:0] = [
+            f"INCOMPLETE: results are missing for {unknown_count:,} of {len(places):,} points.",
+            "They have no value and aren't ranked, so the true peak may be higher.",
+        ]
+    warning = itertools.dropwhile(lambda line: not line.startswith("INCOMPLETE"), report.splitlines())
+    assert list(warning) == expected, report
+
 
 def check_faces(nodes, elements, inside):
     in_model = Counter(face for element in elements for face in faces_of(element))
@@ -188,6 +209,9 @@ for seed, width in enumerate([3, 4, 14]):
     analysis = make_analysis(random.Random(seed), width)
     save(*analysis)
     check(*analysis, {30: 1}, "", lambda element: True)
+
+    # Case 5 has so few gaps that the ten which are named come from several blocks.
+    check(*analysis, {5: 1, 7: -2, 30: 0.5}, "--part 4 --part 9", lambda element: True)
     check(*analysis, {12: -0.5, 7: 0, 30: 2.25}, "--part 4 --z 0:3",
           lambda element: element.part == 4 and center(element)[2] <= 3)
     check(*analysis, {7: 1.5, 12: 1}, "--x 1:3 --y 2.5:5",
