@@ -2,7 +2,9 @@
 import server/scenarios {
   CommandResult, check_all_or_nothing, read_file_bytes, run_command, write_file,
 }
+import sim
 import ./fixtures { Case, bar_file, brick, file_of, steel_gear, steel_shaft, tension }
+import ./stress { Stress }
 
 fn with_bar(scene: fn()) {
   scenarios.run(main, autostart: false, files: [("bar.gsr", bar_file())], scene)
@@ -195,6 +197,60 @@ test "whatever fails, the model is the old one or the new one" with scenarios {
   with_bar(() => {
     expect extract_bar("--case 10=1 --part 1").exit_code == 0
     check_all_or_nothing("extract bar.gsr -o cut.gsm --case 10=2")
+  })
+}
+
+// More file operations than any command here makes.
+const max_operations = 50
+
+// Runs the command, and writes a file in place just before one of its file operations.
+fn run_with_write(command: Str, operation: Int, path: Str, contents: [u8]) -> CommandResult {
+  (outcome, written) = sim.pause_at_file_operation(
+    operation,
+    1m,
+    () => run_command(command),
+    _ => scenarios.main_host().edit_disk((edit disk) => disk.write_file(path, contents)),
+  )
+
+  if operation == max_operations { expect written is none }
+  outcome
+}
+
+// A bar that a solver might write over the first one.
+fn solved_again(length: Size, case_numbers: [u32]) -> List<u8> {
+  elements = List.filled_by(length, at => brick(u32(10 + at), steel_gear, at))
+  results: List<Stress?> = elements.map(_ => tension(7.0))
+  file_of(elements, case_numbers.map(number => Case { number, name: "new", results }))
+}
+
+test "a file that changes while it's read is refused, and never mixed" with scenarios {
+  command = each("info bar.gsr", "extract bar.gsr -o cut.gsm --case 10=1")
+  newer = each(
+    solved_again(4, [5, 10, 20]),
+    solved_again(4, [10, 20]),
+    solved_again(3, [10, 20]),
+    solved_again(5, [10, 20]),
+  )
+
+  earlier_model = copy "an earlier model".bytes
+  with_bar(() => {
+    write_file("cut.gsm", earlier_model)
+    of_older = (run_command(command), read_file_bytes("cut.gsm"))
+    write_file("bar.gsr", newer)
+    of_newer = (run_command(command), read_file_bytes("cut.gsm"))
+    refused = (failure("\"bar.gsr\": it has changed since it was read"), some(earlier_model))
+
+    var outcomes = List<(CommandResult, List<u8>?)>()
+    for operation in 1..=max_operations {
+      write_file("bar.gsr", bar_file())
+      write_file("cut.gsm", earlier_model)
+      outcome = run_with_write(command, operation, "bar.gsr", newer)
+      outcomes.push((outcome, read_file_bytes("cut.gsm")))
+    }
+
+    // The write came before the reading, during it, or after it.
+    outcomes.dedup()
+    expect outcomes == [of_newer, refused, of_older]
   })
 }
 

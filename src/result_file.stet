@@ -8,23 +8,35 @@ import ./stress { Stress }
 pub const records_per_block = 4096
 
 // An open file, whose size agrees with its header.
-pub type ResultFile { file: io.File, pub readonly header: Header }
+pub type ResultFile { file: read io.File, pub readonly header: Header }
 
-// Fails if the file changes while `use` is reading it, as when a solver is still writing.
+// Fails if the file changes between the reading of its header and the end of `use`, as when a
+// solver is still writing.
 pub fn with_open<T: Owned, E>(
   path: Path,
   use: fn(ResultFile) -> T fails E | Damage | io.Error,
 ) -> T {
-  results = open(path)
-  results.file.fail_if_changed(() => use(results))
+  file = io.open(path)
+  opened = file.stat()
+  if opened.kind is :folder { fail file.error(:is_folder) }
+  if opened.kind is not :file { fail file.error(:not_file) }
+
+  // A change can make a sound file look damaged, so it's the better reason for any failure.
+  answer = use(ResultFile { file, header: read_header(file) }) catch e {
+    fail_if_changed(file, opened)
+    fail e
+  }
+
+  fail_if_changed(file, opened)
+  answer
 }
 
-fn open(path: Path) -> ResultFile {
-  file = io.open(path)
-  kind = file.stat().kind
-  if kind is :folder { fail file.error(:is_folder) }
-  if kind is not :file { fail file.error(:not_file) }
+fn fail_if_changed(file: io.File, opened: io.Stat) {
+  now = file.stat()
+  if now.size != opened.size or now.modified != opened.modified { fail file.error(:changed) }
+}
 
+fn read_header(file: io.File) -> Header {
   first_record = file.read_exact(0, records.header_size) else fail Damage.wrong_format
   header = records.read_header(first_record)
 
@@ -33,7 +45,7 @@ fn open(path: Path) -> ResultFile {
   found = file.size()
   if found != expected { fail Damage.wrong_size(expected, found) }
 
-  ResultFile { file, header }
+  header
 }
 
 fn elements_offset(header: Header) -> Int {
