@@ -29,5 +29,6 @@ SPEC.md is a brief, so these were decided here. The owner may want another answe
   doesn't have, a region with no elements, and a factor that makes a stress overflow.
 - The report names up to ten missing elements for each load case, and counts them all. It includes
   neighbors outside the region, if a point's value depends on them.
-- `extract` replaces an existing model. `sample` never replaces a file.
+- `extract` replaces an existing model. `sample` never replaces a file, unless that arrives in the
+  moment between its last look and its rename.
 - The result file has to be a regular file, and not a pipe.

@@ -62,6 +62,9 @@ Extract is cli.Cli {
   axis as "--axis X,Y"
 }
 
+// Only these two commands write a file, and each has its own claims about that.
+claim never uses files except [files.read, extract, save_sample]
+
 const exit_failed = 1
 const exit_incomplete = 3
 
@@ -86,13 +89,25 @@ fn Extract.region(self) -> Region {
 fn extract(input: Path, out: Path, options: Extract) -> u8 {
   // Nothing is saved until the output is known not to be the result file.
   claim before io.save(saved, _) { io.is_same_file(input, saved) returned false }
+  claim never uses files except [files.read, io.save]
+
+  // The model is only saved whole, and once the result file has been read without a failure.
+  claim before io.save(_, contents) {
+    any read_region(path, _) returned extracted {
+      path == input and compact.is_saved_as(extracted.model, contents)
+    }
+  }
+
+  // The exit code is 0 only if the model was saved, and every one of its points has a value.
+  claim if succeeds {
+    io.save(out, _) returned _ and any read_region(_, _) returned extracted {
+      result == if extracted.model.points.any(point => point.stress is none) { 3 } else { 0 }
+    }
+  }
 
   if io.is_same_file(input, out) { fail Refusal.out_is_input }
 
-  Extraction { model, gaps } = result_file.with_open(input, results => {
-    extraction.extract(results, options.region(), options.cases)
-  })
-
+  Extraction { model, gaps } = read_region(input, options)
   spots = ranking.hot_spots(model.points, options.top)
   io.save(out, model.encode())
   io.write_stdout(report.describe(model, spots, gaps))
@@ -103,6 +118,12 @@ fn extract(input: Path, out: Path, options: Extract) -> u8 {
   0
 }
 
+fn read_region(input: Path, options: Extract) -> Extraction {
+  result_file.with_open(input, results => {
+    extraction.extract(results, options.region(), options.cases)
+  })
+}
+
 fn show(path: Path, wanted: Table) {
   model = compact.decode(io.read(path)) else fail Refusal.not_a_model
   io.with_stdout(add => tables.print(model, wanted, add))
@@ -110,8 +131,18 @@ fn show(path: Path, wanted: Table) {
 
 // A file that's already there may be a real analysis, so it's left alone.
 fn save_sample(out: Path, detail: sample.Detail) {
-  if io.exists(out) { fail io.error(out, :exists) }
-  io.save_with(out, add => sample.write(detail, add))
+  claim before io.save_with(saved, _, _) { io.exists(saved) returned false }
+  claim never uses files except [files.read, io.save_with]
+
+  fail_if_taken(out)
+  io.save_with(out, add => {
+    sample.write(detail, add)
+    fail_if_taken(out)  // A large sample takes minutes to write.
+  })
+}
+
+fn fail_if_taken(path: Path) {
+  if io.exists(path) { fail io.error(path, :exists) }
 }
 
 fn run(command: Command) -> u8 {

@@ -116,11 +116,15 @@ pub fn Model.unknown_count(self) -> Int { @points.count(point => point.stress is
 
 pub fn Model.encode(self) -> List<u8> {
   // What's saved reads back as this model.
-  claim result.starts_with(magic) and bytes.spells(result[magic.size..], self)
+  claim is_saved_as(self, result)
 
   var saved = copy magic.bytes
   bytes.encode_to(self, edit saved)
   saved
+}
+
+pub spec fn is_saved_as(model: Model, saved: [u8]) -> Bool {
+  saved.starts_with(magic) and bytes.spells(saved[magic.size..], model)
 }
 
 // Returns none unless the bytes are a whole model.

@@ -29,5 +29,18 @@ mkfifo pipe
 expect_exit 1 "$PROGRAM" info pipe
 expect_text err "it's a pipe"
 
+# The result file is safe under any of its names.
+"$PROGRAM" sample -o gear.gsr --detail 1
+cp gear.gsr original
+ln -s gear.gsr soft
+ln gear.gsr hard
+for name in soft hard; do
+  expect_exit 1 "$PROGRAM" extract gear.gsr -o "$name" --case 1=1
+  expect_text err "would overwrite the result file"
+  expect_exit 1 "$PROGRAM" extract "$name" -o gear.gsr --case 1=1
+  expect_text err "would overwrite the result file"
+done
+cmp gear.gsr original
+
 expect_exit 0 "$PROGRAM" --help
 expect_text out usage
