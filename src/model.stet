@@ -95,7 +95,9 @@ fn PointTable.row_of(
   @points.size - 1
 }
 
-spec fn place_of(point: Point) -> Place { Place { node: point.node.number, group: point.group } }
+pub spec fn place_of(point: Point) -> Place {
+  Place { node: point.node.number, group: point.group }
+}
 
 spec fn has_own_value(point: Point, tallies: Map<Place, averaging.Tally>) -> Bool {
   tallies.get(place_of(point)) is some(tally) and identical(point.stress, tally.mean())

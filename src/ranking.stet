@@ -23,6 +23,19 @@ pub fn hot_spots(points: [Point], count: Size) -> List<HotSpot> {
     every at in 1..result.size { result[at - 1].severity >= result[at].severity }
   }
 
+  claim if succeeds {
+    every at in 1..result.size {
+      if result[at - 1].severity == result[at].severity {
+        numbers_of(result[at - 1].point) <= numbers_of(result[at].point)
+      }
+    }
+  }
+
+  // No place is listed twice, so long as the model has it once.
+  claim if succeeds and points.all_distinct(point => model.place_of(point)) {
+    result.all_distinct(spot => model.place_of(spot.point))
+  }
+
   // A severity comes from the point's combined and averaged components, so never from a missing
   // one.
   claim if succeeds {
@@ -58,8 +71,14 @@ fn rated(points: [Point]) -> List<HotSpot> {
     }
   }
 
+  claim if succeeds and points.all_distinct(point => model.place_of(point)) {
+    result.all_distinct(spot => model.place_of(spot.point))
+  }
+
   var spots = List<HotSpot>()
-  for point in points {
+  for at, point in points {
+    invariant every spot in spots { points[..at].any(done => identical(spot.point, done)) }
+
     known = point.stress else continue
     severity = Severity.of(known.von_mises()) else fail Overflow { node: point.node.number }
     spots.push(HotSpot { point, severity })
@@ -69,5 +88,9 @@ fn rated(points: [Point]) -> List<HotSpot> {
 }
 
 fn tie_breaker(point: Point) -> (u32, u32, u32) {
+  (u32(point.node.number), point.group.part, point.group.material)
+}
+
+spec fn numbers_of(point: Point) -> (u32, u32, u32) {
   (u32(point.node.number), point.group.part, point.group.material)
 }
