@@ -37,10 +37,17 @@ pub fn build(combination: [Term], members: [Member]) -> Model {
     stands_for(result.solids[row], region[row].element, result.points)
   }
 
+  // It has each place once. Every point is a corner of one of those elements, with that corner's
+  // number and position.
+  claim result.points.all_distinct(point => place_of(point))
+  claim every point in result.points { region.any(member => is_corner_of(point, member.element)) }
+
   // Each point has the mean of the elements of its own part and material that meet at its node.
   claim every point in result.points {
     identical(point.stress, averaging.mean_at(members, place_of(point)))
   }
+
+  claim identical(result.combination, combination)
 
   inside = members.filter(member => member.is_inside).map(member => member.element)
   (points, solids) = renumber(inside, averaging.tally(members))
@@ -68,6 +75,9 @@ fn renumber(
   // Each point has the value of its own node and group.
   claim every point in result.0 { has_own_value(point, tallies) }
 
+  claim result.0.all_distinct(point => place_of(point))
+  claim every point in result.0 { elements.any(element => is_corner_of(point, element)) }
+
   var table = PointTable {}, solids = List<Solid>()
   for element in elements {
     corners = element.corners.map(node => table.row_of(node, element.group, tallies))
@@ -79,6 +89,7 @@ fn renumber(
 
 type PointTable { points: List<Point> = [], rows: Map<Place, Size> = Map() }
   claim every place, row in @rows { row < @points.size and place_of(@points[row]) == place }
+  claim every row, point in @points { @rows.get(place_of(point)) == row }
 
 // Adds the point if it's new.
 fn PointTable.row_of(
@@ -101,6 +112,10 @@ pub spec fn place_of(point: Point) -> Place {
 
 spec fn has_own_value(point: Point, tallies: Map<Place, averaging.Tally>) -> Bool {
   tallies.get(place_of(point)) is some(tally) and identical(point.stress, tally.mean())
+}
+
+spec fn is_corner_of(point: Point, element: Element) -> Bool {
+  point.group == element.group and element.corners.any(corner => identical(corner, point.node))
 }
 
 spec fn stands_for(solid: Solid, element: Element, points: [Point]) -> Bool {
