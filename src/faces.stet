@@ -1,4 +1,6 @@
 // Finds the outer faces of a region.
+part proofs/faces
+
 import ./mesh { Element, Member, Position, Vector }
 
 // A `surface` was on the outside of the whole model too. A `cut` was opened by removing a neighbor.
@@ -23,6 +25,11 @@ const brick: List<List<Size>> = [
 ]
 
 fn sides_of(element: Element) -> [List<Size>] {
+  claim never panics
+
+  // Every side has three or four different corners of its element.
+  claim every slots in result { is_side(slots, element) }
+
   match element.corners.size {
     4 => tetrahedron
     5 => pyramid
@@ -39,10 +46,32 @@ type Key = [u32; 4]
 data Side { key: Key, member: Size, number: Size, is_inside: Bool }
 
 pub fn outer_faces(members: [Member]) -> List<OuterFace> {
+  // There's one face for each side in the region whose nodes no other side there has, and no
+  // others. Which way it runs is only tested.
+  spec facets = facets_of(members)
+  spec outer = facets.filter(facet => is_outer(facet, facets))
+  claim result.size == outer.size
+  claim every at, face in result {
+    face.member == outer[at].member
+      and (face.slots == outer[at].slots or face.slots == outer[at].slots.reversed())
+      and (face.kind == :cut) == is_cut(outer[at], facets)
+  }
+
   sides = all_sides(members)
   var removed = Set<Key>()
-  for side in sides {
+  for at, side in sides {
+    invariant every key: Key {
+      removed.has(key) == sides[..at].any(other => not other.is_inside and other.key == key)
+    }
+
     if not side.is_inside { removed.add(side.key) }
+  }
+
+  proof same_outer(sides, facets, members, sides.size)
+  spec kept = sides.filter(side => side.is_inside and uses_inside(sides, side.key) == 1)
+  prove all_describe(kept, outer, members)
+  prove every at, side in kept { removed.has(side.key) == is_cut(outer[at], facets) } by {
+    same_uses(sides, facets, members, side, outer[at])
   }
 
   unshared(sides).map(side => {
@@ -57,9 +86,20 @@ pub fn outer_faces(members: [Member]) -> List<OuterFace> {
 }
 
 fn all_sides(members: [Member]) -> List<Side> {
+  claim all_describe(result, facets_of(members), members)
+
   var sides = List<Side>()
   for at, member in members {
+    invariant all_describe(sides, facets_of(members[..at]), members)
+
     for number, slots in sides_of(member.element) {
+      invariant all_describe(
+        sides,
+        facets_of(members[..at])
+          + sides_of(member.element)[..number].map(each => facet_at(at, member, each)),
+        members,
+      )
+
       key = key_of(member.element, slots)
       sides.push(Side { key, member: at, number, is_inside: member.is_inside })
     }
@@ -69,6 +109,8 @@ fn all_sides(members: [Member]) -> List<Side> {
 }
 
 fn key_of(element: Element, slots: [Size]) -> Key {
+  claim if is_side(slots, element) { is_key_of(result, nodes_at(element, slots)) }
+
   var key = [u32(0); 4]
   for at, slot in slots { key[at] = u32(element.corners[slot].number) }
   key[..slots.size].sort()
@@ -116,4 +158,43 @@ fn offset(position: Position, origin: Vector) -> Vector {
 
 fn triple_product(a: Vector, b: Vector, c: Vector) -> F64 {
   a.x * (b.y * c.z - b.z * c.y) + a.y * (b.z * c.x - b.x * c.z) + a.z * (b.x * c.y - b.y * c.x)
+}
+
+// One side of `members[member]`, as the claims see it.
+pub spec data Facet { member: Int, slots: List<Size>, nodes: List<u32>, is_inside: Bool }
+
+// Every side of every member, once each.
+pub spec fn facets_of(members: [Member]) -> List<Facet> {
+  last = members.last() else return []
+  at = members.size - 1
+  facets_of(members[..at]) + sides_of(last.element).map(slots => facet_at(at, last, slots))
+}
+
+spec fn facet_at(at: Int, member: Member, slots: List<Size>) -> Facet {
+  Facet { member: at, slots, nodes: nodes_at(member.element, slots), is_inside: member.is_inside }
+}
+
+// The facet is in the region, and no other facet in the region has its nodes.
+pub spec fn is_outer(facet: Facet, facets: [Facet]) -> Bool {
+  facet.is_inside
+    and facets.count(other => other.is_inside and are_same(other.nodes, facet.nodes)) == 1
+}
+
+// A member that was left out has a facet with the same nodes.
+pub spec fn is_cut(facet: Facet, facets: [Facet]) -> Bool {
+  facets.any(other => not other.is_inside and are_same(other.nodes, facet.nodes))
+}
+
+spec fn is_side(slots: [Size], element: Element) -> Bool {
+  3 <= slots.size <= 4
+    and slots.all_distinct(slot => slot)
+    and every slot in slots { slot < element.corners.size }
+}
+
+spec fn nodes_at(element: Element, slots: [Size]) -> List<u32> {
+  slots.map(slot => if element.corners.get(slot) is some(node) { u32(node.number) } else { 0 })
+}
+
+spec fn are_same(first: [u32], second: [u32]) -> Bool {
+  first.all(node => second.has(node)) and second.all(node => first.has(node))
 }
