@@ -165,6 +165,12 @@ pub spec data Facet { member: Int, slots: List<Size>, nodes: List<u32>, is_insid
 
 // Every side of every member, once each.
 pub spec fn facets_of(members: [Member]) -> List<Facet> {
+  claim every facet in result {
+    members.get(facet.member) is some(member)
+      and facet.is_inside == member.is_inside
+      and is_side(facet.slots, member.element)
+  }
+
   last = members.last() else return []
   at = members.size - 1
   facets_of(members[..at]) + sides_of(last.element).map(slots => facet_at(at, last, slots))

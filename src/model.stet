@@ -47,21 +47,56 @@ pub fn build(combination: [Term], members: [Member]) -> Model {
     identical(point.stress, averaging.mean_at(members, place_of(point)))
   }
 
+  // It has one face for each side in the region whose nodes no other side there has, and no others.
+  spec facets = faces.facets_of(members)
+  spec outer_facets = facets.filter(facet => faces.is_outer(facet, facets))
+  claim result.faces.size == outer_facets.size
+  claim every at, face in result.faces {
+    facet = outer_facets[at]
+    result.solids.get(face.solid) is some(solid)
+      and stands_for(solid, members[facet.member].element, result.points)
+      and goes_around(face.corners, solid, facet.slots)
+      and (face.kind == :cut) == faces.is_cut(facet, facets)
+  }
+
   claim identical(result.combination, combination)
 
   inside = members.filter(member => member.is_inside).map(member => member.element)
   (points, solids) = renumber(inside, averaging.tally(members))
   outer = faces.outer_faces(members)
 
-  var solid_rows = Map<ElementNumber, Size>()
-  for row, solid in solids { solid_rows[solid.number] = row }
-
+  solid_rows = rows_in_region(members)
   model_faces = outer.map(face => {
-    solid = solid_rows[members[face.member].element.number]
+    solid = solid_rows[face.member]
     Face { solid, corners: face.slots.map(slot => solids[solid].corners[slot]), kind: face.kind }
   })
 
   Model { combination, points, solids, faces: model_faces }
+}
+
+// Where each member of the region is, once the others have been left out.
+fn rows_in_region(members: [Member]) -> List<Size> {
+  claim result.size == members.size
+  claim every at, member in members {
+    if member.is_inside {
+      identical(members.filter(each => each.is_inside).get(result[at]), some(member))
+    }
+  }
+
+  var rows = List<Size>(), count: Size = 0
+  for at, member in members {
+    invariant rows.size == at and count == members[..at].filter(each => each.is_inside).size
+    invariant every done in 0..at {
+      if members[done].is_inside {
+        identical(members[..at].filter(each => each.is_inside).get(rows[done]), some(members[done]))
+      }
+    }
+
+    rows.push(count)
+    if member.is_inside { count += 1 }
+  }
+
+  rows
 }
 
 fn renumber(
@@ -127,6 +162,13 @@ spec fn stands_for(solid: Solid, element: Element, points: [Point]) -> Bool {
         and points[row].node.number == element.corners[slot].number
         and points[row].group == element.group
     }
+}
+
+// The rows are the solid's corners at those slots, in either direction.
+spec fn goes_around(rows: [Size], solid: Solid, slots: [Size]) -> Bool {
+  rows.size == slots.size
+    and ((every at, row in rows { solid.corners.get(slots[at]) == row })
+      or (every at, row in rows { solid.corners.get(slots[slots.size - 1 - at]) == row }))
 }
 
 pub fn Model.unknown_count(self) -> Int { @points.count(point => point.stress is none) }
