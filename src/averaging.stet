@@ -60,7 +60,7 @@ fn add_member(edit tallies: Map<Place, Tally>, member: Member) {
   }
 }
 
-spec fn meets(member: Member, place: Place) -> Bool {
+pub spec fn meets(member: Member, place: Place) -> Bool {
   member.element.group.part == place.group.part
     and member.element.group.material == place.group.material
     and member.element.corners.any(corner => corner.number == place.node)

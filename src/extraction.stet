@@ -104,16 +104,36 @@ fn read_members(
   elements: [ElementRow],
   terms: [TermRow],
 ) -> (List<Member>, List<List<Size>>) {
+  // A member has no stress exactly if it's among the missing ones of some term.
+  claim if succeeds {
+    result.1.size == terms.size and accounts_for(result.1, result.0)
+  }
+
   var members = List<Member>(), missing = terms.map(_ => List<Size>())
   for block in elements.chunks_by(found => found.row / result_file.records_per_block) {
+    invariant missing.size == terms.size and accounts_for(missing, members)
+
     rows = block.map(found => found.row)
     by_term = terms.map(term => results.stresses(term.row, rows))
     for at, found in block {
+      invariant missing.size == terms.size and accounts_for(missing, members)
+
       loads = List.filled_by(terms.size, term => {
         Load { factor: terms[term].term.factor, stress: by_term[term][at] }
       })
 
+      spec earlier = missing
       for term, load in loads {
+        invariant missing.size == terms.size
+        invariant every each, positions in missing {
+          positions
+            == if each < term and loads[each].stress is none {
+              earlier[each] + [members.size]
+            } else {
+              earlier[each]
+            }
+        }
+
         if load.stress is none { missing[term].push(members.size) }
       }
 
@@ -128,10 +148,36 @@ fn read_members(
   (members, missing)
 }
 
+spec fn accounts_for(missing: [List<Size>], members: [Member]) -> Bool {
+  (every positions in missing {
+    every at in positions { at < members.size and members[at].stress is none }
+  })
+    and every at, member in members {
+      member.stress is not none or missing.any(positions => positions.has(at))
+    }
+}
+
 // A neighbor of another part or material affects no value, so its missing results aren't gaps.
 fn find_gaps(cut: Model, members: [Member], missing: [List<Size>]) -> List<Gap> {
+  // Each load case is blamed for just those of its own missing elements that leave a point without
+  // a value. One that has none isn't named.
+  claim every gap in result {
+    not gap.elements.is_empty()
+      and any term in 0..missing.size { is_gap_of(gap, cut, members, missing, term) }
+  }
+
+  claim every term, positions in missing {
+    blamed(cut, members, positions).size == 0
+      or result.any(gap => is_gap_of(gap, cut, members, missing, term))
+  }
+
   var unknown = Set<Place>(), gaps = List<Gap>()
-  for point in cut.points {
+  for at, point in cut.points {
+    invariant every place: Place {
+      unknown.has(place)
+        == cut.points[..at].any(each => each.stress is none and model.place_of(each) == place)
+    }
+
     if point.stress is none {
       unknown.add(Place { node: point.node.number, group: point.group })
     }
@@ -145,9 +191,36 @@ fn find_gaps(cut: Model, members: [Member], missing: [List<Size>]) -> List<Gap> 
       if matters { element.number } else { none }
     })
 
+    prove elements == blamed(cut, members, positions)
     case_number = cut.combination[term].load_case.number
     if not elements.is_empty() { gaps.push(Gap { case_number, elements }) }
   }
 
   gaps
+}
+
+spec fn is_gap_of(
+  gap: Gap,
+  cut: Model,
+  members: [Member],
+  missing: [List<Size>],
+  term: Int,
+) -> Bool {
+  cut.combination.get(term) is some(used)
+    and gap.case_number == used.load_case.number
+    and missing.get(term) is some(positions)
+    and gap.elements == blamed(cut, members, positions)
+}
+
+spec fn blamed(cut: Model, members: [Member], positions: [Size]) -> List<ElementNumber> {
+  positions.filter_map(at => {
+    if members.get(at) is some(member)
+        and cut.points.any(
+          point => point.stress is none and averaging.meets(member, model.place_of(point))
+        ) {
+      some(member.element.number)
+    } else {
+      none
+    }
+  })
 }
