@@ -13,6 +13,10 @@ pub fn Stress.of(components: [F64; 6]) -> Stress {
 pub fn Stress.components(self) -> [F64; 6] { [@xx, @yy, @zz, @xy, @yz, @zx] }
 
 pub fn Stress.plus(self, other: Stress) -> Stress {
+  claim every at in 0..6 {
+    identical(component(result, at), component(self, at) + component(other, at))
+  }
+
   Stress {
     xx: @xx + other.xx,
     yy: @yy + other.yy,
@@ -28,6 +32,10 @@ pub fn Stress.times(self, factor: F64) -> Stress {
 }
 
 pub fn Stress.divided_by(self, count: F64) -> Stress {
+  claim every at in 0..6 {
+    identical(component(result, at), component(self, at) / count)
+  }
+
   Stress.of([@xx / count, @yy / count, @zz / count, @xy / count, @yz / count, @zx / count])
 }
 
@@ -48,8 +56,36 @@ pub fn combine(loads: [Load]) -> Stress? {
   // One missing result makes the combination missing, even if its factor is zero.
   claim (result is none) == loads.any(load => load.stress is none)
 
+  // Each component is the sum of that component of each load, times that load's factor.
+  claim if result is some(combined) {
+    every at in 0..6 { identical(component(combined, at), factored_sum(loads, at)) }
+  }
+
   var total = zero
-  for load in loads { total = total.plus((try load.stress).times(load.factor)) }
+  for done, load in loads {
+    invariant every at in 0..6 {
+      identical(component(total, at), factored_sum(loads[..done], at))
+    }
+
+    total = total.plus((try load.stress).times(load.factor))
+  }
 
   total
+}
+
+spec fn factored_sum(loads: [Load], at: Int) -> F64 {
+  last = loads.last() else return 0.0
+  known = last.stress else return F64.nan()
+  factored_sum(loads[..loads.size - 1], at) + component(known, at) * last.factor
+}
+
+spec fn component(stress: Stress, at: Int) -> F64 {
+  match at {
+    0 => stress.xx
+    1 => stress.yy
+    2 => stress.zz
+    3 => stress.xy
+    4 => stress.yz
+    else => stress.zx
+  }
 }
