@@ -57,6 +57,9 @@ pub Range is FromText {
 pub data Arc { from: F64, to: F64 }
 
 fn Arc.contains(self, degrees: F64) -> Bool {
+  // Below, the far end and the same angle a turn away could round differently.
+  if (degrees - @to).floor_mod(full_turn) == 0.0 { return true }
+
   sweep = @to - @from
   sweep >= full_turn or (degrees - @from).floor_mod(full_turn) <= sweep.floor_mod(full_turn)
 }

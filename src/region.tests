@@ -47,6 +47,21 @@ test is_on_arc {
   0.0, 360.0, -90.0    => true
   -180.0, 180.0, 45.0  => true
   30.0, 30.0, 31.0     => false
+  253.9, 270.0, -90.0  => true
+  253.9, 269.9, -90.0  => false
+}
+
+test "an arc includes both of its ends, however they're written" {
+  // Only at multiples of 45 degrees can a center lie exactly on an end.
+  for degrees in -180..=180 by 45 {
+    for turns in -1..=1 {
+      end = degrees + 360 * turns
+      for tenths in 0..3600 by 7 {
+        expect is_on_arc(F64(10 * end - tenths) / 10.0, F64(end), F64(degrees))
+        expect is_on_arc(F64(end), F64(10 * end + tenths) / 10.0, F64(degrees))
+      }
+    }
+  }
 }
 
 test "ranges, arcs and axes are read from the command line's text" {
