@@ -1,5 +1,5 @@
 import ./fixtures { grid_node, steel_gear, steel_shaft }
-import ./mesh { ElementNumber }
+import ./mesh { ElementNumber, Node }
 
 fn inside(element: Element) -> Member { Member { element, stress: none } }
 
@@ -28,6 +28,17 @@ test "every shape's faces close up and face outward, even if it's mirrored" {
   expect Set.of(edges.map(edge => edge.0)).size == points.size
   expect Set.of(edges).size == edges.size
   expect edges.all(((from, to)) => edges.has((to, from)))
+}
+
+test "which way a face runs doesn't depend on the units" {
+  element = solid(shapes[each(0..4)].map(((x, y, z)) => (9 - x, y, z)))
+  scale = each(F32(1e-9), F32(1e9))
+  corners = element.corners.map(node => {
+    at = node.position
+    Node { ..node, position: Position { x: at.x * scale, y: at.y * scale, z: at.z * scale } }
+  })
+
+  expect outer_faces([inside(Element { ..element, corners })]) == outer_faces([inside(element)])
 }
 
 test "a face between two elements of the region isn't outer, even between parts" {

@@ -43,6 +43,16 @@ test "info lists the extent, the parts and the load cases" with scenarios {
   })
 }
 
+test "info lists the groups by part, and then by material" with scenarios {
+  elements = [brick(1, steel_shaft, 0), brick(2, fixtures.bronze_gear, 1), brick(3, steel_gear, 2)]
+  with_bar(() => {
+    expect info_of(file_of(elements, [])).stdout
+        .lines()[6..9]
+        .map(line => line.words().list().join(" "))
+      == ["1 1 1", "1 2 1", "2 1 1"]
+  })
+}
+
 test "a file that's missing, foreign, cut short or too long is refused" with scenarios {
   with_bar(() => {
     expect run_command("info gone.gsr") == failure("\"gone.gsr\": no such file or folder")
@@ -71,6 +81,26 @@ test "a number that's used twice is refused" with scenarios {
 
 fn extract_bar(options: Str) -> CommandResult {
   run_command("extract bar.gsr -o cut.gsm {options}")
+}
+
+test "a damaged record is named, and nothing is saved" with scenarios {
+  // The nodes begin at byte 20, the elements at 340, and the first load case at 532.
+  (at, value, message) = each(
+    (24, F32.nan().bits(), "node 1000 has a coordinate that isn't finite"),
+    (352, u32(7), "element 71 doesn't have 4, 5, 6 or 8 corners"),
+    (356, u32(20), "element 71 has a corner that isn't in the node table"),
+    (356, u32(1), "element 71 has the same corner twice"),
+    (536, u32(0xff), "the name of load case 10 isn't UTF-8"),
+    (568, u32(9), "a result has the status 9, which isn't 0 or 1"),
+  )
+
+  var contents = bar_file()
+  contents.store_le32(at, value)
+  with_bar(() => {
+    write_file("bar.gsr", contents)
+    expect extract_bar("--case 10=1") == damaged(message)
+    expect read_file_bytes("cut.gsm") is none
+  })
 }
 
 test "extract combines the cases, and lists each side of a border on its own" with scenarios {
@@ -155,6 +185,31 @@ test "a long list of missing results is counted, and cut short" with scenarios {
     ]))
     expect extract_bar("--case 1=1").stdout
       .ends_with("Case 1 has no result for 11 elements: 0, 1, 2, 3, 4, 5, 6, 7, 8, 9, ...\n")
+  })
+}
+
+test "a list of just ten missing results isn't cut short" with scenarios {
+  elements = List.filled_by(10, at => brick(u32(at), steel_gear, at))
+  with_bar(() => {
+    write_file("bar.gsr", file_of(elements, [
+      Case { number: 1, name: "", results: elements.map(_ => none) },
+    ]))
+    expect extract_bar("--case 1=1").stdout
+      .ends_with("Case 1 has no result for 10 elements: 0, 1, 2, 3, 4, 5, 6, 7, 8, 9\n")
+  })
+}
+
+test "one point without a value is reported" with scenarios {
+  // The two bricks touch at one corner.
+  elements = [brick(1, steel_gear, 0), brick(2, steel_gear, 1, 1, 1)]
+  with_bar(() => {
+    write_file("bar.gsr", file_of(elements, [
+      Case { number: 1, name: "", results: [tension(5.0), none] },
+    ]))
+    outcome = extract_bar("--case 1=1 --x 0:1")
+    expect outcome.exit_code == 3
+    expect outcome.stdout.contains("INCOMPLETE: results are missing for 1 of 8 points.\n")
+    expect outcome.stdout.ends_with("Case 1 has no result for 1 element: 2\n")
   })
 }
 
@@ -282,6 +337,17 @@ test "show prints a model's tables, with the original numbers" with scenarios {
     expect shown("loads") == ["case,factor,name", "10,1,torque", "20,-0.5,press fit"]
     expect run_command("show bar.gsr points")
       == failure("that file isn't a model that extract saved, or it's damaged")
+  })
+}
+
+test "a load case's name can't add lines to the output, or control the terminal" with scenarios {
+  load_case = Case { number: 1, name: "a\u{1b}[2J\nb,c", results: [tension(5.0)] }
+  with_bar(() => {
+    write_file("bar.gsr", file_of([brick(1, steel_gear, 0)], [load_case]))
+    safe = "a\u{fffd}[2J\u{fffd}b,c"
+    expect run_command("info bar.gsr").stdout.ends_with("   1  {safe}\n")
+    expect extract_bar("--case 1=1").stdout.contains("Loads: 1 * case 1 ({safe})\n")
+    expect shown("loads") == ["case,factor,name", "1,1,\"{safe}\""]
   })
 }
 

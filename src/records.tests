@@ -76,6 +76,8 @@ test "a result that was never filled in, or isn't finite, is missing" {
   record.store_le32(1 + 4 * each(0..6), each(F32.nan().bits(), F32.infinity().bits()))
   expect read_result(record) is none
 
-  record[0] = 2
-  expect read_result(record) fails :bad_status(2)
+  for status in 2..=255 {
+    record[0] = u8(status)
+    expect read_result(record) fails :bad_status(found) and found == status
+  }
 }

@@ -61,9 +61,9 @@ def von_mises(stress):
     return math.sqrt(1.5 * sum((s - mean) ** 2 for s in stress[:3]) + 3 * sum(s * s for s in stress[3:]))
 
 
-def make_analysis(rng, width):
+def make_analysis(rng, width, start=0):
     solids = []
-    for origin in itertools.product(range(0, -2 * width, -2), repeat=3):
+    for origin in itertools.product(range(-start, -start - 2 * width, -2), repeat=3):
         group = (rng.choice([4, 4, 9]), rng.choice([1, 1, 4]))
         for solid in rng.choice(FILLINGS):
             solids.append((*group, [minus(corner, origin) for corner in solid]))
@@ -155,9 +155,11 @@ def check(nodes, elements, cases, factors, options, is_inside):
     check_faces(nodes, elements, inside)
 
     worst = sorted(known, key=lambda place: (-von_mises(everywhere[place]), place))[:10]
-    listed = [line.split() for line in extracted.stdout.splitlines()[4:4 + len(worst)]]
-    assert [(row[1], *map(int, row[2:5])) for row in listed] == [
-        ("%.6g" % von_mises(everywhere[place]), *place) for place in worst
+    positions = {number: position for position, number in nodes.items()}
+    listed = [line.split() for line in extracted.stdout.splitlines() if line.lstrip()[:1].isdigit()]
+    assert listed == [
+        [str(rank), "%.6g" % von_mises(everywhere[place]), *map(str, place + positions[place[0]])]
+        for rank, place in enumerate(worst, 1)
     ], extracted.stdout
 
     check_warning(nodes, elements, cases, factors, places, len(places) - len(known), extracted.stdout)
@@ -218,3 +220,19 @@ for seed, width in enumerate([3, 4, 14]):
           lambda element: 1 <= center(element)[0] <= 3 and 2.5 <= center(element)[1] <= 5)
     check(*analysis, {12: 3, 30: -3}, "--axis 1.1,2.9 --radius 0.5:9 --angle 310:50 --material 1",
           lambda element: element.material == 1 and in_sector(element))
+
+# A mesh on every side of the origin, which is where the axis is by default.
+nodes, elements, cases = analysis = make_analysis(random.Random(3), 14, start=-14)
+save(*analysis)
+check(*analysis, {30: 1, 5: 1}, "--angle 180.1:270 --z=-9:-1",
+      lambda element: center(element)[0] <= 0 and center(element)[1] < 0 and -9 <= center(element)[2] <= -1)
+check(*analysis, {12: 1}, "--angle 45:45", lambda element: center(element)[0] == center(element)[1] > 0)
+
+# A number that's used twice is refused, however far apart the two are.
+for kind, number, damaged in [
+    ("element", elements[0].number, (nodes, elements[:-1] + [elements[-1]._replace(number=elements[0].number)])),
+    ("node", [*nodes.values()][0], ({**nodes, [*nodes][-1]: [*nodes.values()][0]}, elements)),
+]:
+    save(*damaged, cases)
+    refused = run("extract", "in.gsr", "-o", "out.gsm", "--case=30=1", "--x=1:3")
+    assert refused.returncode == 1 and refused.stderr.endswith(f"more than one {kind} {number}\n"), refused
