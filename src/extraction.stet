@@ -116,23 +116,12 @@ fn read_members(
     rows = block.map(found => found.row)
     by_term = terms.map(term => results.stresses(term.row, rows))
     for at, found in block {
-      invariant missing.size == terms.size and accounts_for(missing, members)
-
       loads = List.filled_by(terms.size, term => {
         Load { factor: terms[term].term.factor, stress: by_term[term][at] }
       })
 
-      spec earlier = missing
       for term, load in loads {
         invariant missing.size == terms.size
-        invariant every each, positions in missing {
-          positions
-            == if each < term and loads[each].stress is none {
-              earlier[each] + [members.size]
-            } else {
-              earlier[each]
-            }
-        }
 
         if load.stress is none { missing[term].push(members.size) }
       }

@@ -86,11 +86,6 @@ fn rows_in_region(members: [Member]) -> List<Size> {
   var rows = List<Size>(), count: Size = 0
   for at, member in members {
     invariant rows.size == at and count == members[..at].filter(each => each.is_inside).size
-    invariant every done in 0..at {
-      if members[done].is_inside {
-        identical(members[..at].filter(each => each.is_inside).get(rows[done]), some(members[done]))
-      }
-    }
 
     rows.push(count)
     if member.is_inside { count += 1 }

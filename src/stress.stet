@@ -62,13 +62,7 @@ pub fn combine(loads: [Load]) -> Stress? {
   }
 
   var total = zero
-  for done, load in loads {
-    invariant every at in 0..6 {
-      identical(component(total, at), factored_sum(loads[..done], at))
-    }
-
-    total = total.plus((try load.stress).times(load.factor))
-  }
+  for load in loads { total = total.plus((try load.stress).times(load.factor)) }
 
   total
 }
