@@ -109,7 +109,11 @@ fn renumber(
   claim every point in result.0 { elements.any(element => is_corner_of(point, element)) }
 
   var table = PointTable {}, solids = List<Solid>()
-  for element in elements {
+  for at, element in elements {
+    // The prover can find this for itself, but only by a long search.
+    invariant solids.size == at
+      and every row in 0..at { stands_for(solids[row], elements[row], table.points) }
+
     corners = element.corners.map(node => table.row_of(node, element.group, tallies))
     solids.push(Solid { number: element.number, group: element.group, corners })
   }
