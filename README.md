@@ -57,21 +57,27 @@ memory. Keeping the whole model took 26 seconds and 8 GB.
 
 ## What's proved, and what's tested
 Proved, for every input:
-- An element's combined stress is missing exactly if one of its results is, even at a factor of 0.
-- Of the elements that were read, each point's stress is the mean, by component, of just those of
-  its own part and material that meet at its node. It has no value exactly if one of them has none.
-- The model has each element that was selected, with its original number and its nodes' numbers, and
-  no others. The bytes that are saved spell that model.
-- Of the elements' sides, those that are kept are exactly the ones in the region that no other side
-  in the region matches.
-- The hot spots are in order, each has the von Mises stress of its point's components, and no point
-  with a value that's left off is worse than one that's listed.
-- `extract` saves only after it has checked that the output isn't the result file.
 
-Only tested, by examples and against a separate plain model: reading the file, selecting elements
-and finding their neighbors, the arithmetic of the factors, sums and von Mises stress, listing each
-element's sides and turning them into faces, and all that's printed. Simulated crashes and disk
-failures test that a model is saved whole or not at all.
+| Rule | Where the proof stops |
+|-|-|
+| Each component of an element's stress is the sum of its results times their factors. The stress is missing exactly if one of the results is, even at a factor of 0 | Fetching the right results and factors is only tested |
+| Each point's stress is the mean, by component, of just the elements of its own part and material that meet at its node. It has no value exactly if one of them has none | It's about the elements that were read. Finding all of a region's neighbors is only tested |
+| The model has each selected element, with its original number and its nodes' numbers, and no others | Selecting them is only tested |
+| The model has one point for each node, part and material among those elements' corners, and no others. Each has the position of such a corner | That a node's number has only one position is checked as the file is read |
+| The model has one face for each side in the region whose nodes no other side there has, and no others. Each has its own element's points at that side's corners. It's a `cut` exactly if an element that was read, but left out, has a side with those nodes | The table of each shape's sides, and which way a face runs, are only tested |
+| The hot spots are points of the model, in order, with ties by node, part and material. None is listed twice, there are as many as were asked for or as have a value, and no point with a value that's left off is worse than one that's listed | The von Mises formula, and handing the model's points to the ranking, are only tested |
+| An element has no stress exactly if it's recorded as missing in some load case. Each case is then blamed for just those recorded under it that meet a point without a value | Recording it under the right case is only tested |
+| `extract` saves only after it has read the result file without a failure, and has checked that the output isn't that file. The bytes spell the model that it built. Unless it fails, it has saved them, and its exit code is 3 if a point has no value, and otherwise 0 | The output is checked once, before the reading |
+| No command but `extract` and `sample` writes a file, and `sample` saves only after it has found the name free | It looks again at the end, which is only tested |
+
+The arithmetic in these proofs is that of 64-bit floats, with their rounding. The proofs about the
+model, the hot spots and the gaps don't rule out a panic.
+
+Only tested, by examples and against a separate plain model: the jobs that the table names, reading
+the file and the command line, and all that's printed. Simulated crashes and disk failures test that
+a model is saved whole or not at all. Another test rewrites the result file before each file
+operation in turn, and expects a refusal, or else the whole answer for one version of the file.
 
 Checked as it runs: the result file's size, numbers, coordinates and corners, and that it doesn't
-change while it's read. There's no checksum, so damage that leaves a valid number isn't noticed.
+change while it's read. A change is seen by the file's size and modification time, so one that keeps
+both isn't noticed. There's no checksum, so neither is damage that leaves a valid number.
