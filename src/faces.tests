@@ -8,6 +8,15 @@ fn solid(points: [(Int, Int, Int)]) -> Element {
   Element { number: ElementNumber(1), group: steel_gear, corners }
 }
 
+fn moved(element: Element, move: fn([F32; 3]) -> [F32; 3]) -> Element {
+  corners = element.corners.map(node => {
+    [x, y, z] = move([node.position.x, node.position.y, node.position.z])
+    Node { ..node, position: Position { x, y, z } }
+  })
+
+  Element { ..element, corners }
+}
+
 const shapes: List<List<(Int, Int, Int)>> = [
   [(0, 0, 0), (1, 0, 0), (0, 1, 0), (0, 0, 1)],
   [(0, 0, 0), (2, 0, 0), (2, 2, 0), (0, 2, 0), (1, 1, 1)],
@@ -39,6 +48,13 @@ test "which way a face runs doesn't depend on the units" {
   })
 
   expect outer_faces([inside(Element { ..element, corners })]) == outer_faces([inside(element)])
+}
+
+test "a thin brick on a twisted flank faces outward" {
+  // A square of coating, 0.01 thick, with one corner 0.2 out of the plane of the others.
+  cube = fixtures.brick(1, steel_gear, 0)
+  coating = moved(cube, ([x, y, z]) => [x, 0.01 * y + 0.2 * x * z, z])
+  expect outer_faces([inside(coating)]) == outer_faces([inside(cube)])
 }
 
 test "a face between two elements of the region isn't outer, even between parts" {
