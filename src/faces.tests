@@ -42,12 +42,8 @@ test "every shape's faces close up and face outward, even if it's mirrored" {
 test "which way a face runs doesn't depend on the units" {
   element = solid(shapes[each(0..4)].map(((x, y, z)) => (9 - x, y, z)))
   scale = each(F32(1e-9), F32(1e9))
-  corners = element.corners.map(node => {
-    at = node.position
-    Node { ..node, position: Position { x: at.x * scale, y: at.y * scale, z: at.z * scale } }
-  })
-
-  expect outer_faces([inside(Element { ..element, corners })]) == outer_faces([inside(element)])
+  scaled = moved(element, ([x, y, z]) => [x * scale, y * scale, z * scale])
+  expect outer_faces([inside(scaled)]) == outer_faces([inside(element)])
 }
 
 test "a thin brick on a twisted flank faces outward" {
@@ -55,6 +51,22 @@ test "a thin brick on a twisted flank faces outward" {
   cube = fixtures.brick(1, steel_gear, 0)
   coating = moved(cube, ([x, y, z]) => [x, 0.01 * y + 0.2 * x * z, z])
   expect outer_faces([inside(coating)]) == outer_faces([inside(cube)])
+}
+
+test "squeezing and twisting a shape never turns its faces" (thinness: u8, twist: i8) {
+  upright = solid(shapes[each(0..4)])
+  element = if each(false, true) { moved(upright, ([x, y, z]) => [-x, y, z]) } else { upright }
+
+  // Each point only slides along one axis and keeps its order there, so inside stays inside.
+  axis = each(0..3)
+  twisted = moved(element, at => {
+    var to = at
+    to[axis] =
+      at[axis] / (F32(thinness) + 1.0) + F32(twist) / 16.0 * at[(axis + 1) % 3] * at[(axis + 2) % 3]
+    to
+  })
+
+  expect outer_faces([inside(twisted)]) == outer_faces([inside(element)])
 }
 
 test "a face between two elements of the region isn't outer, even between parts" {
