@@ -141,15 +141,26 @@ fn is_mirrored(element: Element) -> Bool {
   center = element.center()
   var volume = 0.0
   for slots in sides_of(element) {
-    first = offset(element.corners[slots[0]].position, center)
-    for at in 2..slots.size {
-      second = offset(element.corners[slots[at - 1]].position, center)
-      third = offset(element.corners[slots[at]].position, center)
-      volume += triple_product(first, second, third)
-    }
+    corners = slots.map(slot => offset(element.corners[slot].position, center))
+    volume += cone_volume(corners)
   }
 
   volume < 0.0
+}
+
+// Six times the volume between the origin and a side. A quadrilateral needn't be flat, and lies
+// halfway between its two splits into triangles. Either alone can be off by more than the whole
+// volume of a thin element.
+fn cone_volume(corners: [Vector]) -> F64 {
+  match corners {
+    [a, b, c] => triple_product(a, b, c)
+    [a, b, c, d] => {
+      along_ac = triple_product(a, b, c) + triple_product(a, c, d)
+      along_bd = triple_product(a, b, d) + triple_product(b, c, d)
+      (along_ac + along_bd) / 2.0
+    }
+    else => panic("a side has 3 or 4 corners")
+  }
 }
 
 fn offset(position: Position, origin: Vector) -> Vector {
