@@ -248,6 +248,15 @@ test "the result file is never overwritten" with scenarios {
   })
 }
 
+test "another analysis's result file isn't overwritten either" with scenarios {
+  with_bar(() => {
+    write_file("other.gsr", bar_file())
+    expect run_command("extract bar.gsr --case 10=1 -o other.gsr")
+      == failure("--out would overwrite a result file")
+    expect read_file_bytes("other.gsr") == bar_file()
+  })
+}
+
 test "whatever fails, the model is the old one or the new one" with scenarios {
   with_bar(() => {
     expect extract_bar("--case 10=1 --part 1").exit_code == 0
