@@ -87,8 +87,11 @@ fn Extract.region(self) -> Region {
 }
 
 fn extract(input: Path, out: Path, options: Extract) -> u8 {
-  // Nothing is saved until the output is known not to be the result file.
-  claim before io.save(saved, _) { io.is_same_file(input, saved) returned false }
+  // Nothing is saved until, with the reading done, the output is known not to be the result file.
+  claim before io.save(saved, _) {
+    after read_region(_, _) returned _ { last io.is_same_file(input, saved) returned false }
+  }
+
   claim never uses files except [files.read, io.save]
 
   // The model is only saved whole, and once the result file has been read without a failure.

@@ -318,6 +318,24 @@ test "a file that changes while it's read is refused, and never mixed" with scen
   })
 }
 
+test "a result file that takes the output's name during the reading is kept" with scenarios {
+  command = "extract bar.gsr -o cut.gsm --case 10=1"
+  arrival = each(bar_file(), solved_again(3, [1]), copy bar_file()[..20])
+  with_bar(() => {
+    undisturbed = run_command(command)
+    for operation in 1..=max_operations {
+      // The reading is over once a change to the input makes no difference.
+      write_file("cut.gsm", "an earlier model")
+      if run_with_write(command, operation, "bar.gsr", "") == undisturbed { return }
+
+      write_file("bar.gsr", bar_file())
+      expect run_with_write(command, operation, "cut.gsm", arrival)
+        == failure("--out would overwrite a result file")
+      expect read_file_bytes("cut.gsm") == arrival
+    }
+  })
+}
+
 fn shown(name: Str) -> List<Text> {
   run_command("show cut.gsm {name}").stdout.lines().map(line => copy line)
 }
