@@ -17,7 +17,7 @@ SPEC.md is a brief, so these were decided here. The owner may want another answe
 4. Every node and element that I get still has its original number.
 5. The outer faces are exactly those that no other element of the region shares.
 6. No place that's left off the list is more highly stressed than one that's on it.
-7. My result file is never overwritten, and a failed run never leaves half a model.
+7. My result files are never overwritten, and a failed run never leaves half a model.
 
 ## Other rules
 - An element's center is the mean of its corners. Elements are never split.
@@ -29,6 +29,8 @@ SPEC.md is a brief, so these were decided here. The owner may want another answe
   doesn't have, a region with no elements, and a factor that makes a stress overflow.
 - The report names up to ten missing elements for each load case, and counts them all. It includes
   neighbors outside the region, if a point's value depends on them.
-- `extract` replaces an existing model. `sample` never replaces a file, unless that arrives in the
+- `extract` replaces any existing file but a result file, which it knows by its first eight bytes.
+  So it refuses a file that it can't read.
+- `sample` never replaces a file, unless that arrives in the
   moment between its last look and its rename.
 - The result file has to be a regular file, and not a pipe.

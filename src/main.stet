@@ -68,9 +68,10 @@ claim never uses files except [files.read, extract, save_sample]
 const exit_failed = 1
 const exit_incomplete = 3
 
-table Refusal  | message: Str {
-  out_is_input | "--out would overwrite the result file"
-  not_a_model  | "that file isn't a model that extract saved, or it's damaged"
+table Refusal    | message: Str {
+  out_is_input   | "--out would overwrite the result file"
+  out_is_results | "--out would overwrite a result file"
+  not_a_model    | "that file isn't a model that extract saved, or it's damaged"
 }
 
 fn Extract.region(self) -> Region {
@@ -87,9 +88,13 @@ fn Extract.region(self) -> Region {
 }
 
 fn extract(input: Path, out: Path, options: Extract) -> u8 {
-  // Nothing is saved until, with the reading done, the output is known not to be the result file.
+  // Nothing is saved until, with the reading done, the output is known not to be this result file
+  // or any other.
   claim before io.save(saved, _) {
-    after read_region(_, _) returned _ { last io.is_same_file(input, saved) returned false }
+    after read_region(_, _) returned _ {
+      last io.is_same_file(input, saved) returned false
+        and last is_result_file(saved) returned false
+    }
   }
 
   claim never uses files except [files.read, io.save]
@@ -108,17 +113,29 @@ fn extract(input: Path, out: Path, options: Extract) -> u8 {
     }
   }
 
-  if io.is_same_file(input, out) { fail Refusal.out_is_input }
-
+  check_output(input, out)
   Extraction { model, gaps } = read_region(input, options)
   spots = ranking.hot_spots(model.points, options.top)
-  io.save(out, model.encode())
+  contents = model.encode()
+  check_output(input, out)  // The work above can take minutes.
+  io.save(out, contents)
   io.write_stdout(report.describe(model, spots, gaps))
   if model.unknown_count() > 0 {
     return io.report(exit_incomplete, "gearcut: the model was saved, but some results are missing")
   }
 
   0
+}
+
+fn check_output(input: Path, out: Path) {
+  if io.is_same_file(input, out) { fail Refusal.out_is_input }
+  if is_result_file(out) { fail Refusal.out_is_results }
+}
+
+// One that's damaged, or still being written, counts too.
+fn is_result_file(path: Path) -> Bool {
+  io.stat(path)?.kind == :file
+    and io.open(path).read_exact(0, records.magic.size) == records.magic.bytes
 }
 
 fn read_region(input: Path, options: Extract) -> Extraction {

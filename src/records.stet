@@ -2,7 +2,7 @@
 import ./mesh { Coordinate, Element, ElementNumber, Group, Node, NodeNumber, Position }
 import ./stress { Stress }
 
-const magic = "GEARSTR1"
+pub const magic = "GEARSTR1"
 const max_corners = 8
 const name_size = 32
 
