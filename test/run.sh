@@ -42,5 +42,9 @@ for name in soft hard; do
 done
 cmp gear.gsr original
 
+# The model and the report can't share an output.
+expect_exit 1 "$PROGRAM" extract gear.gsr -o /dev/stdout --case 1=1
+expect_text err "--out is also where the report or a message goes"
+
 expect_exit 0 "$PROGRAM" --help
 expect_text out usage
