@@ -42,9 +42,21 @@ for name in soft hard; do
 done
 cmp gear.gsr original
 
-# The model and the report can't share an output.
-expect_exit 1 "$PROGRAM" extract gear.gsr -o /dev/stdout --case 1=1
-expect_text err "--out is also where the report or a message goes"
+# The model can't share a file or a pipe with what's printed, under any name.
+ln -s out to_out
+for name in /dev/stdout /dev/fd/1 out to_out /dev/stderr /dev/fd/2 err; do
+  expect_exit 1 "$PROGRAM" extract gear.gsr -o "$name" --case 3=1
+  expect_text err "--out is also where the report or a message goes"
+done
+for name in /dev/stdout /dev/stderr; do
+  "$PROGRAM" extract gear.gsr -o "$name" --case 3=1 2>&1 | cat > piped
+  expect_text piped "--out is also where the report or a message goes"
+done
+
+# Either can be thrown away, or both.
+expect_exit 0 "$PROGRAM" extract gear.gsr -o /dev/null --case 1=1
+expect_text out "Von Mises"
+"$PROGRAM" extract gear.gsr -o /dev/null --case 1=1 > /dev/null 2>&1
 
 expect_exit 0 "$PROGRAM" --help
 expect_text out usage
