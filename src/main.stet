@@ -71,6 +71,7 @@ const exit_incomplete = 3
 table Refusal    | message: Str {
   out_is_input   | "--out would overwrite the result file"
   out_is_results | "--out would overwrite a result file"
+  out_is_printed | "--out is also where the report or a message goes"
   not_a_model    | "that file isn't a model that extract saved, or it's damaged"
 }
 
@@ -130,6 +131,13 @@ fn extract(input: Path, out: Path, options: Extract) -> u8 {
 fn check_output(input: Path, out: Path) {
   if io.is_same_file(input, out) { fail Refusal.out_is_input }
   if is_result_file(out) { fail Refusal.out_is_results }
+  if is_printed_to(out) { fail Refusal.out_is_printed }
+}
+
+// A device such as /dev/null keeps nothing, so it can take both the model and the report.
+fn is_printed_to(path: Path) -> Bool {
+  io.stat(path)?.kind != :char_device
+    and (io.is_same_file(path, "/dev/stdout") or io.is_same_file(path, "/dev/stderr"))
 }
 
 // One that's damaged, or still being written, counts too.
