@@ -397,8 +397,7 @@ test "a sample never replaces a file" with scenarios {
 }
 
 test "a sample doesn't replace a file that arrives while it's being written" with scenarios {
-  // After these, the finished sample is flushed and renamed, and that can't be called off.
-  operation = each(1..=10)
+  operation = each(1..=11)
   with_bar(() => {
     outcome = run_with_write("sample -o gear.gsr", operation, "gear.gsr", bar_file())
     expect outcome == failure("\"gear.gsr\": it already exists")
