@@ -397,10 +397,22 @@ test "a sample never replaces a file" with scenarios {
 }
 
 test "a sample doesn't replace a file that arrives while it's being written" with scenarios {
-  operation = each(1..=11)
   with_bar(() => {
-    outcome = run_with_write("sample -o gear.gsr", operation, "gear.gsr", bar_file())
-    expect outcome == failure("\"gear.gsr\": it already exists")
-    expect read_file_bytes("gear.gsr") == bar_file()
+    var outcomes = List<(Int, Bool)>()
+    for operation in 1..=max_operations {
+      name = "gear{operation}.gsr"
+      outcome = run_with_write("sample -o {name} --detail 1", operation, name, bar_file())
+      is_kept = read_file_bytes(name) == bar_file()
+      if outcome.exit_code != 0 { expect outcome == failure("\"{name}\": it already exists") }
+      outcomes.push((outcome.exit_code, is_kept))
+    }
+
+    // The file came before the sample had its name, came after that, or never came.
+    outcomes.dedup()
+    expect outcomes == [(1, true), (0, true), (0, false)]
   })
+}
+
+test "whatever fails, a sample is whole or isn't there" with scenarios {
+  with_bar(() => check_all_or_nothing("sample -o gear.gsr --detail 1"))
 }
