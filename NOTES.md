@@ -32,6 +32,5 @@ SPEC.md is a brief, so these were decided here. The owner may want another answe
 - `extract` replaces any existing file but a result file, which it knows by its first eight bytes.
   So it refuses a file that it can't read. It also refuses its own standard output or error.
   `-o /dev/null` gives just the report.
-- `sample` never replaces a file, unless that arrives in the
-  moment between its last look and its rename.
+- `sample` never replaces a file.
 - The result file has to be a regular file, and not a pipe.

@@ -68,7 +68,7 @@ Proved, for every input:
 | The hot spots are points of the model, in order, with ties by node, part and material. None is listed twice, there are as many as were asked for or as have a value, and no point with a value that's left off is worse than one that's listed | The von Mises formula, and handing the model's points to the ranking, are only tested |
 | An element has no stress exactly if it's recorded as missing in some load case. Each case is then blamed for just those recorded under it that meet a point without a value | Recording it under the right case is only tested |
 | `extract` saves only after it has read the result file without a failure, and has then checked that the output isn't that result file or any other. The bytes spell the model that it built. Unless it fails, it has saved them, and its exit code is 3 if a point has no value, and otherwise 0 | Recognizing another result file is only tested. One that takes the name during the save itself is replaced |
-| No command but `extract` and `sample` writes a file, and `sample` saves only after it has found the name free | It looks again at the end, which is only tested |
+| No command but `extract` and `sample` writes a file, and `sample` only saves by a rename that refuses a name that's taken | On a disk with neither such a rename nor hard links, the library looks and then renames |
 
 The arithmetic in these proofs is that of 64-bit floats, with their rounding. The proofs about the
 model, the hot spots and the gaps don't rule out a panic.

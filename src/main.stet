@@ -1,5 +1,7 @@
 // The gearcut command: its options, its messages and its exit codes.
 import cli
+import file_changes { SaveBatch, SaveOptions }
+import file_details
 import io
 import system
 import ./extraction { Extraction, Factored, Mismatch }
@@ -159,18 +161,24 @@ fn show(path: Path, wanted: Table) {
 
 // A file that's already there may be a real analysis, so it's left alone.
 fn save_sample(out: Path, detail: sample.Detail) {
-  claim before io.save_with(saved, _, _) { io.exists(saved) returned false }
-  claim never uses files except [files.read, io.save_with]
+  // The rename itself refuses a name that's taken, however late that happens.
+  claim before SaveBatch.stage(_, _, _, options, _) { options.overwrite == :nothing }
+  claim never uses files except [
+    files.read,
+    file_details.with_parent,
+    file_changes.save_many,
+    SaveBatch.stage,
+  ]
 
-  fail_if_taken(out)
-  io.save_with(out, add => {
-    sample.write(detail, add)
-    fail_if_taken(out)  // A large sample takes minutes to write.
+  if io.exists(out) { fail io.error(out, :exists) }
+
+  // io.save_new would need the whole sample in memory.
+  as_new = SaveOptions { mode: 0o666, overwrite: :nothing }
+  file_details.with_parent(out, (folder, name) => {
+    file_changes.save_many((edit batch) => {
+      batch.stage(folder, name, as_new, add => sample.write(detail, add))
+    })
   })
-}
-
-fn fail_if_taken(path: Path) {
-  if io.exists(path) { fail io.error(path, :exists) }
 }
 
 fn run(command: Command) -> u8 {
