@@ -2,6 +2,7 @@
 import server/scenarios {
   CommandResult, check_all_or_nothing, read_file_bytes, run_command, write_file,
 }
+import file_details
 import sim
 import ./fixtures { Case, bar_file, brick, file_of, steel_gear, steel_shaft, tension }
 import ./stress { Stress }
@@ -267,13 +268,26 @@ test "whatever fails, the model is the old one or the new one" with scenarios {
 // More file operations than any command here makes.
 const max_operations = 50
 
-// Runs the command, and writes a file in place just before one of its file operations.
-fn run_with_write(command: Str, operation: Int, path: Str, contents: [u8]) -> CommandResult {
+// Runs the command, and writes a file in place just before one of its file operations. With
+// `keeps_time`, its modification time is then put back, as `cp -p` can do.
+fn run_with_write(
+  command: Str,
+  operation: Int,
+  path: Str,
+  contents: [u8],
+  keeps_time: Bool = false,
+) -> CommandResult {
   (outcome, written) = sim.pause_at_file_operation(
     operation,
     1m,
     () => run_command(command),
-    _ => scenarios.main_host().edit_disk((edit disk) => disk.write_file(path, contents)),
+    _ => {
+      before = io.stat("./{path}")
+      scenarios.main_host().edit_disk((edit disk) => disk.write_file(path, contents))
+      if keeps_time and before is some(was) {
+        file_details.set_times("./{path}", was.modified, was.modified)
+      }
+    },
   )
 
   if operation == max_operations { expect written is none }
@@ -315,6 +329,16 @@ test "a file that changes while it's read is refused, and never mixed" with scen
     // The write came before the reading, during it, or after it.
     outcomes.dedup()
     expect outcomes == [of_newer, refused, of_older]
+  })
+}
+
+test "a change that keeps the file's size and modification time is refused too" with scenarios {
+  during_reading = 12
+  command = "extract bar.gsr -o cut.gsm --case 10=1"
+  with_bar(() => {
+    newer = solved_again(4, [10, 20])
+    expect run_with_write(command, during_reading, "bar.gsr", newer, keeps_time: true)
+      == failure("\"bar.gsr\": it has changed since it was read")
   })
 }
 
