@@ -310,6 +310,7 @@ test "a file that changes while it's read is refused, and never mixed" with scen
     solved_again(5, [10, 20]),
   )
 
+  keeps_time = each(false, true)
   earlier_model = copy "an earlier model".bytes
   with_bar(() => {
     write_file("cut.gsm", earlier_model)
@@ -322,7 +323,7 @@ test "a file that changes while it's read is refused, and never mixed" with scen
     for operation in 1..=max_operations {
       write_file("bar.gsr", bar_file())
       write_file("cut.gsm", earlier_model)
-      outcome = run_with_write(command, operation, "bar.gsr", newer)
+      outcome = run_with_write(command, operation, "bar.gsr", newer, keeps_time)
       outcomes.push((outcome, read_file_bytes("cut.gsm")))
     }
 
