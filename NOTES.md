@@ -34,3 +34,5 @@ SPEC.md is a brief, so these were decided here. The owner may want another answe
   `-o /dev/null` gives just the report.
 - `sample` never replaces a file.
 - The result file has to be a regular file, and not a pipe.
+- Renaming or linking the result file while it's read, or changing its permissions, counts as a
+  change, so that run is refused.

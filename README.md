@@ -79,5 +79,7 @@ a model is saved whole or not at all. Another test rewrites the result file befo
 operation in turn, and expects a refusal, or else the whole answer for one version of the file.
 
 Checked as it runs: the result file's size, numbers, coordinates and corners, and that it doesn't
-change while it's read. A change is seen by the file's size and modification time, so one that keeps
-both isn't noticed. There's no checksum, so neither is damage that leaves a valid number.
+change while it's read. A change is seen by the file's size, its modification time and its status
+change time. So it can be missed if it comes within a clock tick of the last one, or through a memory
+mapping. There's no checksum, so damage that leaves a valid number isn't noticed, in a result file
+or in a model.

@@ -1,5 +1,7 @@
 // Reads a result file a block at a time. Only its node table ever has to fit in memory.
+import file_details
 import io
+import unix { Metadata }
 import sorted/numbers
 import ./mesh { Element, Node }
 import ./records { Damage, Header, LoadCase }
@@ -17,7 +19,7 @@ pub fn with_open<T: Owned, E>(
   use: fn(ResultFile) -> T fails E | Damage | io.Error,
 ) -> T {
   file = io.open(path)
-  opened = file.stat()
+  opened = file_details.metadata_of(file)
   if opened.kind is :folder { fail file.error(:is_folder) }
   if opened.kind is not :file { fail file.error(:not_file) }
 
@@ -31,9 +33,12 @@ pub fn with_open<T: Owned, E>(
   answer
 }
 
-fn fail_if_changed(file: io.File, opened: io.Stat) {
-  now = file.stat()
-  if now.size != opened.size or now.modified != opened.modified { fail file.error(:changed) }
+// A writer can put `modified` back, but not `changed`.
+fn fail_if_changed(file: io.File, opened: Metadata) {
+  now = file_details.metadata_of(file)
+  if now.size != opened.size or now.modified != opened.modified or now.changed != opened.changed {
+    fail file.error(:changed)
+  }
 }
 
 fn read_header(file: io.File) -> Header {
