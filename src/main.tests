@@ -2,6 +2,7 @@
 import server/scenarios {
   CommandResult, check_all_or_nothing, read_file_bytes, run_command, write_file,
 }
+import csv
 import file_details
 import sim
 import ./fixtures { Case, bar_file, brick, file_of, steel_gear, steel_shaft, tension }
@@ -400,6 +401,16 @@ test "a load case's name can't add lines to the output, or control the terminal"
     expect run_command("info bar.gsr").stdout.ends_with("   1  {safe}\n")
     expect extract_bar("--case 1=1").stdout.contains("Loads: 1 * case 1 ({safe})\n")
     expect shown("loads") == ["case,factor,name", "1,1,\"{safe}\""]
+  })
+}
+
+test "a spreadsheet doesn't run a load case's name as a formula" with scenarios {
+  name = each("=1+2", "-Z gravity", "+Y braking", "@SUM(A1)")
+  load_case = Case { number: 1, name, results: [tension(5.0)] }
+  with_bar(() => {
+    write_file("bar.gsr", file_of([brick(1, steel_gear, 0)], [load_case]))
+    expect extract_bar("--case 1=-1.5e-9").exit_code == 0
+    expect csv.rows(run_command("show cut.gsm loads").stdout, ',')[1] == ["1", "-1.5e-9", "'{name}"]
   })
 }
 
