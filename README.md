@@ -42,7 +42,7 @@ with its own stress. `show MODEL TABLE` prints one of four tables as CSV.
 | `points` | The original node number, position, six components and von Mises stress |
 | `elements` | The original element number, and its corners as points and as original nodes |
 | `faces` | Each outer face's element and corners, counterclockwise from outside. It's a `cut` if it was shared with an element that was left out, and otherwise a `surface` |
-| `loads` | The load cases and their factors |
+| `loads` | The load cases and their factors. A name that a spreadsheet would run as a formula gets a `'` before it |
 
 If an element has no result in one of your load cases, its points have no value. They print as `NaN`
 and aren't ranked, and the report says which results are missing.

@@ -50,8 +50,8 @@ fn corner_cells(model: Model, rows: [Size]) -> Text {
 }
 
 fn term_line(term: Term) -> Text {
-  name = printf.replace_control_chars(term.load_case.name)
-  var line = ""
-  csv.add_exact_row(edit line, ["{term.load_case.number}", "{term.factor}", name], ',', :lf)
-  line
+  // Given the whole row, the writer would quote the numbers whenever the factor is negative.
+  var name = csv.Writer.for_people(',', line_ending: :lf)
+  name.write_row([printf.replace_control_chars(term.load_case.name)])
+  "{term.load_case.number},{term.factor},{name.take_text()}"
 }
