@@ -58,5 +58,11 @@ expect_exit 0 "$PROGRAM" extract gear.gsr -o /dev/null --case 1=1
 expect_text out "Von Mises"
 "$PROGRAM" extract gear.gsr -o /dev/null --case 1=1 > /dev/null 2>&1
 
+# A file of the wrong kind is refused, even if it's larger than memory. This one takes no disk space.
+cp gear.gsr huge.gsr
+truncate -s 1T huge.gsr
+expect_exit 1 "$PROGRAM" show huge.gsr points
+expect_text err "isn't a model"
+
 expect_exit 0 "$PROGRAM" --help
 expect_text out usage
