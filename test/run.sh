@@ -58,11 +58,26 @@ expect_exit 0 "$PROGRAM" extract gear.gsr -o /dev/null --case 1=1
 expect_text out "Von Mises"
 "$PROGRAM" extract gear.gsr -o /dev/null --case 1=1 > /dev/null 2>&1
 
-# A file of the wrong kind is refused, even if it's larger than memory. This one takes no disk space.
+# A file of the wrong kind is refused, even if it's larger than memory. These take no disk space.
 cp gear.gsr huge.gsr
 truncate -s 1T huge.gsr
-expect_exit 1 "$PROGRAM" show huge.gsr points
-expect_text err "isn't a model"
+truncate -s 1T huge.zeros
+for name in huge.gsr huge.zeros; do
+  expect_exit 1 "$PROGRAM" info "$name"
+  expect_text err "can't use the result file"
+  expect_exit 1 "$PROGRAM" extract "$name" -o cut.gsm --case 1=1
+  expect_text err "can't use the result file"
+  expect_exit 1 "$PROGRAM" show "$name" points
+  expect_text err "isn't a model"
+done
+expect_exit 1 "$PROGRAM" extract gear.gsr -o huge.gsr --case 1=1
+expect_text err "would overwrite a result file"
+rm huge.gsr huge.zeros
+
+# A model can come through a pipe.
+expect_exit 0 "$PROGRAM" extract gear.gsr -o cut.gsm --case 1=1
+cat cut.gsm | expect_exit 0 "$PROGRAM" show /dev/stdin loads
+expect_text out "tooth load"
 
 expect_exit 0 "$PROGRAM" --help
 expect_text out usage
