@@ -143,9 +143,12 @@ fn is_printed_to(path: Path) -> Bool {
 }
 
 // One that's damaged, or still being written, counts too.
-fn is_result_file(path: Path) -> Bool {
-  io.stat(path)?.kind == :file
-    and io.open(path).read_exact(0, records.magic.size) == records.magic.bytes
+fn is_result_file(path: Path) -> Bool { begins_with(path, records.magic) == true }
+
+// Returns none unless it's a regular file, since looking into a pipe would use its bytes up.
+fn begins_with(path: Path, magic: Str) -> Bool? {
+  if io.stat(path)?.kind != :file { return none }
+  io.open(path).read_exact(0, magic.size) == magic.bytes
 }
 
 fn read_region(input: Path, options: Extract) -> Extraction {
@@ -155,6 +158,9 @@ fn read_region(input: Path, options: Extract) -> Extraction {
 }
 
 fn show(path: Path, wanted: Table) {
+  // A result file that's named by mistake may not fit in memory.
+  if begins_with(path, compact.magic) == false { fail Refusal.not_a_model }
+
   model = compact.decode(io.read(path)) else fail Refusal.not_a_model
   io.with_stdout(add => tables.print(model, wanted, add))
 }

@@ -7,7 +7,7 @@ import ./mesh { Element, ElementNumber, Group, Member, Node }
 import ./records { LoadCase }
 import ./stress { Stress }
 
-const magic = "GEARCUT1"
+pub const magic = "GEARCUT1"
 
 // One load case of the combination.
 pub data Term { load_case: LoadCase, factor: F64 }
