@@ -28,6 +28,11 @@ test "ties go by node and then by part" {
   expect ranked(points, 3) == [(1100, 1, 5.0), (1100, 2, 5.0), (1200, 1, 5.0)]
 }
 
+test "tiny stresses are still ranked by their size" {
+  points = [point_at(1, tension(1e-200)), point_at(2, tension(2e-200))]
+  expect ranked(points, 1) == [(1200, 1, 2e-200)]
+}
+
 test "a stress that overflowed is refused, and not ranked" {
   huge = tension(each(1e200, F64.infinity(), F64.nan()))
   expect hot_spots([point_at(1, huge)], 0) fails Overflow { .. }
