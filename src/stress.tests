@@ -1,9 +1,20 @@
+import arrays
+
 fn tension(xx: F64) -> Stress { Stress { ..zero, xx } }
 
 test "von Mises stress has its textbook values" {
   expect tension(each(250.0, -250.0)).von_mises() == 250.0
   expect Stress.of([-80.0, -80.0, -80.0, 0.0, 0.0, 0.0]).von_mises() == 0.0
   expect Stress.of([10.0, 20.0, 30.0, 4.0, 5.0, 6.0]).von_mises() == F64(531).sqrt()
+}
+
+test "von Mises stress scales with the load, however small or large" (components: [i16; 6]) {
+  // A power of two scales a float without rounding it.
+  load = Stress.of(arrays.map(components, value => F64(value)))
+  for exponent in -1000..=480 by 5 {
+    factor = F64(2).powi(exponent)
+    expect load.times(factor).von_mises() == load.von_mises() * factor
+  }
 }
 
 test "each component is factored and added on its own" {
