@@ -41,8 +41,18 @@ pub fn Stress.divided_by(self, count: F64) -> Stress {
 
 // The overall severity. It isn't linear, so it must never be added up or averaged.
 pub fn Stress.von_mises(self) -> F64 {
-  normal = squared(@xx - @yy) + squared(@yy - @zz) + squared(@zz - @xx)
-  shear = squared(@xy) + squared(@yz) + squared(@zx)
+  severity = @scaled_von_mises(1.0)
+  if severity < tiny { @scaled_von_mises(magnifier) / magnifier } else { severity }
+}
+
+// The squares of stresses far below this round to zero, unless they're magnified first.
+const tiny = 1e-100
+const magnifier = F64(2).powi(600)
+
+fn Stress.scaled_von_mises(self, scale: F64) -> F64 {
+  normal =
+    squared(scale * (@xx - @yy)) + squared(scale * (@yy - @zz)) + squared(scale * (@zz - @xx))
+  shear = squared(scale * @xy) + squared(scale * @yz) + squared(scale * @zx)
   (normal / 2.0 + 3.0 * shear).sqrt()
 }
 
