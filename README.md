@@ -60,14 +60,15 @@ Proved, for every input:
 
 | Rule | Where the proof stops |
 |-|-|
-| Each component of an element's stress is the sum of its results times their factors. The stress is missing exactly if one of the results is, even at a factor of 0 | Fetching the right results and factors is only tested |
+| A result's record is read as missing exactly if it isn't marked as present, or has a NaN or an infinity in it | Finding the record, and the values that are taken from it, are only tested |
+| Each component of an element's stress is the sum of its results times their factors. The stress is missing exactly if one of the results is, even at a factor of 0 | Fetching the right results and factors, and keeping the sum with its element, are only tested |
 | Each point's stress is the mean, by component, of just the elements of its own part and material that meet at its node. It has no value exactly if one of them has none | It's about the elements that were read. Finding all of a region's neighbors is only tested |
 | The model has each selected element, with its original number and its nodes' numbers, and no others | Selecting them is only tested |
 | The model has one point for each node, part and material among those elements' corners, and no others. Each has the position of such a corner | That a node's number has only one position is checked as the file is read |
 | The model has one face for each side in the region whose nodes no other side there has, and no others. Each has its own element's points at that side's corners. It's a `cut` exactly if an element that was read, but left out, has a side with those nodes | The table of each shape's sides, and which way a face runs, are only tested |
-| The hot spots are points of the model, in order, with ties by node, part and material. None is listed twice, there are as many as were asked for or as have a value, and no point with a value that's left off is worse than one that's listed | The von Mises formula, and handing the model's points to the ranking, are only tested |
+| The hot spots are points of the model, in order, with ties by node, part and material. None is listed twice, there are as many as were asked for or as have a value, and no point with a value that's left off is worse than one that's listed | The von Mises formula is only tested |
 | An element has no stress exactly if it's recorded as missing in some load case. Each case is then blamed for just those recorded under it that meet a point without a value | Recording it under the right case is only tested |
-| `extract` saves only after it has read the result file without a failure, and has then checked that the output isn't that result file or any other. The bytes spell the model that it built. Unless it fails, it has saved them, and its exit code is 3 if a point has no value, and otherwise 0 | Recognizing another result file is only tested. One that takes the name during the save itself is replaced |
+| `extract` saves only after it has read the result file without a failure, and has then checked that the output isn't that result file or any other. The bytes spell the model that it built from the elements that it read. Unless it fails, it has saved them, and its exit code is 3 if a point has no value, and otherwise 0 | Recognizing another result file is only tested. One that takes the name during the save itself is replaced |
 | No command but `extract` and `sample` writes a file, and `sample` only saves by a rename that refuses a name that's taken | On a disk with neither such a rename nor hard links, the library looks and then renames |
 
 The arithmetic in these proofs is that of 64-bit floats, with their rounding. The proofs about the

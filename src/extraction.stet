@@ -43,6 +43,21 @@ pub data Gap { case_number: u32, elements: List<ElementNumber> }
 pub data Extraction { model: Model, gaps: List<Gap> }
 
 pub fn extract(results: ResultFile, region: Region, wanted: [Factored]) -> Extraction {
+  // The model and the gaps come from just the members that were read, and are returned unchanged.
+  claim if succeeds {
+    any read_members(_, _, _) returned found {
+      (any model.build(_, given) returned built {
+        identical(given, found.0[..]) and identical(result.model, built)
+      })
+        and any find_gaps(of_model, given, lacking) returned listed {
+          identical(of_model, result.model)
+            and identical(given, found.0[..])
+            and lacking == found.1
+            and result.gaps == listed
+        }
+    }
+  }
+
   terms = find_terms(results, wanted)
   (members, missing) = read_members(results, find_elements(results, region), terms)
   cut = model.build(terms.map(found => found.term), members)

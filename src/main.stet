@@ -116,6 +116,12 @@ fn extract(input: Path, out: Path, options: Extract) -> u8 {
     }
   }
 
+  // The ranking is given all of that model's points.
+  claim before ranking.hot_spots(points, count) {
+    count == options.top
+      and any read_region(_, _) returned extracted { identical(points, extracted.model.points[..]) }
+  }
+
   check_output(input, out)
   Extraction { model, gaps } = read_region(input, options)
   spots = ranking.hot_spots(model.points, options.top)
@@ -152,6 +158,10 @@ fn begins_with(path: Path, magic: Str) -> Bool? {
 }
 
 fn read_region(input: Path, options: Extract) -> Extraction {
+  claim if succeeds {
+    any extraction.extract(_, _, _) returned extracted { identical(result, extracted) }
+  }
+
   result_file.with_open(input, results => {
     extraction.extract(results, options.region(), options.cases)
   })

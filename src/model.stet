@@ -173,7 +173,7 @@ spec fn goes_around(rows: [Size], solid: Solid, slots: [Size]) -> Bool {
 pub fn Model.unknown_count(self) -> Int { @points.count(point => point.stress is none) }
 
 pub fn Model.encode(self) -> List<u8> {
-  // What's saved reads back as this model.
+  // The bytes spell this model. That `decode` gives it back is only tested.
   claim is_saved_as(self, result)
 
   var saved = copy magic.bytes

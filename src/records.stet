@@ -96,8 +96,12 @@ pub fn read_case(record: [u8]) -> LoadCase {
 pub fn read_result(record: [u8]) -> Stress? {
   require record.size == result_size
 
-  // Only a result that's marked as present ever has a value.
-  claim if succeeds and result is not none { record[0] == 1 }
+  // A result has a value exactly if it's marked as present, and all six of its numbers are finite.
+  claim if succeeds {
+    (result is not none)
+      == (record[0] == 1
+        and every at in 0..6 { F32.from_bits(record.load_le32(1 + 4 * at)).is_finite() })
+  }
 
   match record[0] {
     0 => none
