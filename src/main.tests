@@ -393,6 +393,22 @@ test "show prints a model's tables, with the original numbers" with scenarios {
   })
 }
 
+test "positions are printed in full, each under its own axis" with scenarios {
+  var contents =
+    file_of([brick(1, steel_gear, 0)], [Case { number: 1, name: "", results: [tension(5.0)] }])
+  for axis, value in [F32(-0.12345678), F32(-2345.6787), F32(-3.456789e-9)] {
+    contents.store_le32(24 + 4 * axis, value.bits())  // These are the first node's.
+  }
+
+  with_bar(() => {
+    write_file("bar.gsr", contents)
+    expect run_command("info bar.gsr").stdout.lines()[1..4]
+      == ["x from -0.12345678 to 1", "y from -2345.6787 to 1", "z from -3.456789e-9 to 1"]
+    expect extract_bar("--case 1=1").exit_code == 0
+    expect shown("points")[1] == "0,1000,1,1,-0.12345678,-2345.6787,-3.456789e-9,5,0,0,0,0,0,5"
+  })
+}
+
 test "a load case's name can't add lines to the output, or control the terminal" with scenarios {
   load_case = Case { number: 1, name: "a\u{1b}[2J\nb,c", results: [tension(5.0)] }
   with_bar(() => {
