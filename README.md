@@ -22,7 +22,7 @@ Build it with `stet build -o gearcut`, and try it on a made-up gear:
 
 ## Choosing a region
 An element is kept if it meets every option that you give. It's judged by its center, and a range
-includes both of its ends.
+includes both of its ends. There's no tolerance, so put an end between two layers of centers.
 
 | Option | Keeps |
 |-|-|
@@ -76,11 +76,13 @@ model, the hot spots and the gaps don't rule out a panic.
 
 Only tested, by examples and against a separate plain model: the jobs that the table names, reading
 the file and the command line, and all that's printed. Simulated crashes and disk failures test that
-a model is saved whole or not at all. Another test rewrites the result file before each file
-operation in turn, and expects a refusal, or else the whole answer for one version of the file.
+a model or a sample is saved whole or not at all. Other tests write a file before each file
+operation in turn. If that rewrites the result file, they expect a refusal, or else the whole answer
+for one version of it. If it takes a sample's name, or is a result file that takes the model's name
+during the reading, they expect it to be kept.
 
 Checked as it runs: the result file's size, numbers, coordinates and corners, and that it doesn't
 change while it's read. A change is seen by the file's size, its modification time and its status
-change time. So it can be missed if it comes within a clock tick of the last one, or through a memory
-mapping. There's no checksum, so damage that leaves a valid number isn't noticed, in a result file
-or in a model.
+change time. So it can be missed if it comes within a clock tick of the last one, or through a
+memory mapping. There's no checksum, so damage that leaves a valid number isn't noticed, in a result
+file or in a model.
