@@ -1,5 +1,3 @@
-import arrays
-
 fn tension(xx: F64) -> Stress { Stress { ..zero, xx } }
 
 test "von Mises stress has its textbook values" {
@@ -9,8 +7,10 @@ test "von Mises stress has its textbook values" {
 }
 
 test "von Mises stress scales with the load, however small or large" (components: [i16; 6]) {
+  [xx, yy, zz, xy, yz, zx] = components
+  load = Stress.of([F64(xx), F64(yy), F64(zz), F64(xy), F64(yz), F64(zx)])
+
   // A power of two scales a float without rounding it.
-  load = Stress.of(arrays.map(components, value => F64(value)))
   for exponent in -1000..=480 by 5 {
     factor = F64(2).powi(exponent)
     expect load.times(factor).von_mises() == load.von_mises() * factor
