@@ -1,25 +1,7 @@
 # Notes
 
 ## Open questions
-SPEC.md is a brief, so these were decided here. The owner may want another answer.
-
-1. **Do elements just outside the region count toward a node's value?** Yes, if they have the same
-   part and material. Otherwise the stress at a node would change with where the cut was made.
-2. **What is a node's value if only some of its elements have results?** It has none. An average of
-   the others would look like any other value, and could hide a peak.
-3. **What is "overall severity"?** The von Mises stress. It has no sign, so it doesn't tell a
-   tooth's tension side from its compression side. The model keeps all six components for that.
-4. **Should a range's ends have a tolerance?** They have none, and coordinates are 32-bit floats.
-   An element from z = 0 to 0.2 has its center at 0.1000000015, so `--z 0:0.1` leaves it out.
-   A tolerance would keep it, but also some elements that are really just outside.
-5. **Is `--angle 360:0` a full turn?** No, it's the single direction 0, and `0:360` is the full turn.
-   With decimals, as in `512.2:152.2`, rounding can make it either. It could be refused instead.
-6. **Which sectors have an element whose center is on the axis?** Those that include 0 degrees.
-   It could be in all of them instead.
-7. **Do two triangles against one quadrilateral share a face?** No, so all three are listed as
-   `surface`, even deep inside a part. If real meshes join that way, they should be matched.
-8. **Should the files have checksums?** They have none, so a damaged digit gives a wrong stress.
-   The model could gain one easily. For a result file, whatever writes it would have to change.
+None.
 
 ## Rules that must always hold
 1. Load cases are combined, and nodes averaged, component by component. Severity comes last.
@@ -27,10 +9,27 @@ SPEC.md is a brief, so these were decided here. The owner may want another answe
 3. A missing result is never treated as zero. Whatever depends on it is missing too, and I'm told.
 4. Every node and element that I get still has its original number.
 5. The outer faces are exactly those that no other element of the region shares.
-6. No place that's left off the list is more highly stressed than one that's on it.
+6. No place that's left off `extract`'s list is more highly stressed than one that's on it.
 7. My result files are never overwritten, and a failed run never leaves half a model.
+8. `peaks` hides no hot place. Unless `--top` is 0, every point with a measure above 0 either has a
+   listed peak at least as high in its zone, or is no higher than the last peak listed.
+9. `peaks` lists no place twice: two peaks' zones never share a point.
+10. A point with no value is never a peak or part of a zone, and I'm always told of it.
 
 ## Other rules
+- Elements just outside the region count toward a node's value, if they have the same part and
+  material. So the stress at a node doesn't change with where the cut was made.
+- A node has no value if only some of its elements have results.
+- The "overall severity" of SPEC.md is the von Mises stress. `extract` ranks by it, and so does
+  `peaks` unless it's given another measure.
+- A range's ends have no tolerance, and coordinates are 32-bit floats. An element from z = 0 to 0.2
+  has its center at 0.1000000015, so `--z 0:0.1` leaves it out.
+- `--angle 360:0` is the single direction 0, and `0:360` is the full turn. With decimals, as in
+  `512.2:152.2`, rounding can make it either.
+- An element whose center is on the axis is in just the sectors that include 0 degrees.
+- Two triangles against one quadrilateral don't share a face, so all three are listed as `surface`,
+  even deep inside a part.
+- Neither kind of file has a checksum, so a damaged digit gives a wrong stress.
 - An element's center is the mean of its corners. Elements are never split.
 - Each element at a node counts equally in the mean, whatever its size.
 - Two elements share a face if it has the same nodes in both, even if they're of different parts.
@@ -48,3 +47,13 @@ SPEC.md is a brief, so these were decided here. The owner may want another answe
 - The result file has to be a regular file, and not a pipe.
 - Renaming or linking the result file while it's read, or changing its permissions, counts as a
   change, so that run is refused.
+- A measure is right to a billionth of the point's largest component, in size. It counts as 0 if
+  it's negative, or under a millionth of that component.
+- Peaks that tie are listed as hot spots are. `Peaks:` counts them all, listed or not.
+- A point that's exactly `--drop` percent below another can be in its zone. Beyond that there's no
+  tolerance, so at `--drop 0` even a dip in the last digit separates two peaks. The percentage is
+  rounded to 13 decimal places.
+- A zone is noted as `cut` if one of its nodes is on a cut face of any part or material. It's noted
+  as `missing` only for a neighbor of its own part and material.
+- `peaks` refuses a model with a NaN or an infinity in a stress as damaged, since `extract` never
+  saves one. It does the same if a measure is too large for a float.
