@@ -58,6 +58,50 @@ fn Stress.scaled_von_mises(self, scale: F64) -> F64 {
 
 fn squared(value: F64) -> F64 { value * value }
 
+// The size of the largest component.
+pub fn Stress.magnitude(self) -> F64 {
+  max(max(max(@xx.abs(), @yy.abs()), max(@zz.abs(), @xy.abs())), max(@yz.abs(), @zx.abs()))
+}
+
+// The largest and the smallest of the three principal stresses.
+pub data Principals { largest: F64, smallest: F64 }
+
+// Turns the axes until no shear is left, which is Jacobi's method. The cubic's formula would lose
+// half of its digits where two principal stresses coincide. The components have to be finite, and
+// far enough from the ends of a float's range to be added.
+pub fn Stress.principals(self) -> Principals {
+  negligible = @magnitude() * F64.epsilon()
+  var turned = self
+  while max(max(turned.xy.abs(), turned.yz.abs()), turned.zx.abs()) > negligible {
+    if turned.xy.abs() > negligible { turned = turned.without_xy() }
+    turned = turned.with_next_axes()
+  }
+
+  Principals {
+    largest: max(max(turned.xx, turned.yy), turned.zz),
+    smallest: min(min(turned.xx, turned.yy), turned.zz),
+  }
+}
+
+// The same stress, in axes that are turned around z by up to 45 degrees, so that xy is zero.
+fn Stress.without_xy(self) -> Stress {
+  cotangent = (@yy - @xx) / (2.0 * @xy)  // This is of twice the angle.
+  tangent = F64(1).copysign(cotangent) / (cotangent.abs() + (squared(cotangent) + 1.0).sqrt())
+  cosine = 1.0 / (squared(tangent) + 1.0).sqrt()
+  sine = tangent * cosine
+  Stress {
+    xx: @xx - tangent * @xy,
+    yy: @yy + tangent * @xy,
+    zz: @zz,
+    xy: 0.0,
+    yz: sine * @zx + cosine * @yz,
+    zx: cosine * @zx - sine * @yz,
+  }
+}
+
+// The same stress, with y, z and x renamed to x, y and z.
+fn Stress.with_next_axes(self) -> Stress { Stress.of([@yy, @zz, @xx, @yz, @zx, @xy]) }
+
 // One element's result in one load case, and the factor to apply to it.
 pub data Load { factor: F64, stress: Stress? }
 

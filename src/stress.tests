@@ -17,6 +17,54 @@ test "von Mises stress scales with the load, however small or large" (components
   }
 }
 
+test "principal stresses have their textbook values" {
+  expect zero.principals() == Principals { largest: 0.0, smallest: 0.0 }
+  expect Stress.of([3.0, -7.0, 5.0, 0.0, 0.0, 0.0]).principals()
+    == Principals { largest: 5.0, smallest: -7.0 }
+  expect Stress.of([50.0, -10.0, 0.0, 40.0, 0.0, 0.0]).principals()
+    == Principals { largest: 70.0, smallest: -30.0 }
+
+  pure_shear =
+    each(Stress { ..zero, xy: 9.0 }, Stress { ..zero, yz: -9.0 }, Stress { ..zero, zx: 9.0 })
+  expect pure_shear.principals() == Principals { largest: 9.0, smallest: -9.0 }
+}
+
+// The stress that has these principal values, in the axes that a quaternion turns to.
+fn oriented(values: [F64; 3], quaternion: [i8; 4]) -> Stress {
+  w = F64(quaternion[0]) + 0.5  // So that it's never all zeros.
+  (x, y, z) = (F64(quaternion[1]), F64(quaternion[2]), F64(quaternion[3]))
+  axes = [
+    (w * w + x * x - y * y - z * z, 2.0 * (x * y + w * z), 2.0 * (x * z - w * y)),
+    (2.0 * (x * y - w * z), w * w - x * x + y * y - z * z, 2.0 * (y * z + w * x)),
+    (2.0 * (x * z + w * y), 2.0 * (y * z - w * x), w * w - x * x - y * y + z * z),
+  ]
+
+  var total = zero
+  for at, (a, b, c) in axes {
+    total = total.plus(Stress.of([a * a, b * b, c * c, a * b, b * c, c * a]).times(values[at]))
+  }
+
+  total.divided_by(squared(w * w + x * x + y * y + z * z))
+}
+
+test "principal stresses are found in any axes, however close they are" (
+  first: i16,
+  other: i16,
+  quaternion: [i8; 4],
+) {
+  base = F64(first)
+  for gap in [0.0, 1e-14, 1e-11, 1e-8, -1e-8, 1e-5, -0.5, 3.0] {
+    for third in [F64(other), base, base * (1.0 - gap), 0.0] {
+      second = base * (1.0 + gap)
+      load = oriented([base, second, third], quaternion)
+      found = load.principals()
+      allowed = 1e-13 * load.magnitude()
+      expect (found.largest - max(max(base, second), third)).abs() <= allowed
+      expect (found.smallest - min(min(base, second), third)).abs() <= allowed
+    }
+  }
+}
+
 test "each component is factored and added on its own" {
   torque = Load { factor: 2.0, stress: Stress.of([1.0, 2.0, 3.0, 4.0, 5.0, 6.0]) }
   preload = Load { factor: -0.5, stress: Stress.of([20.0, 40.0, 60.0, 80.0, 100.0, 120.0]) }
