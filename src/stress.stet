@@ -31,6 +31,13 @@ pub fn Stress.times(self, factor: F64) -> Stress {
   Stress.of([@xx * factor, @yy * factor, @zz * factor, @xy * factor, @yz * factor, @zx * factor])
 }
 
+// The power itself needn't fit in a float.
+pub fn Stress.times_power_of_two(self, exponent: Int) -> Stress {
+  var scaled = @components()
+  for edit value in scaled { value = value.ldexp(exponent) }
+  Stress.of(scaled)
+}
+
 pub fn Stress.divided_by(self, count: F64) -> Stress {
   claim every at in 0..6 {
     identical(component(result, at), component(self, at) / count)
