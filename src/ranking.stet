@@ -87,7 +87,7 @@ fn rated(points: [Point]) -> List<HotSpot> {
   spots
 }
 
-fn tie_breaker(point: Point) -> (u32, u32, u32) {
+pub fn tie_breaker(point: Point) -> (u32, u32, u32) {
   (u32(point.node.number), point.group.part, point.group.material)
 }
 
