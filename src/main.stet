@@ -4,9 +4,12 @@ import file_changes { SaveBatch, SaveOptions }
 import file_details
 import io
 import system
+import ./drops { Drop, Percent }
 import ./extraction { Extraction, Factored, Mismatch }
 import ./info
+import ./measures { Measure }
 import ./model as compact
+import ./peaks
 import ./ranking { Overflow }
 import ./records { Damage }
 import ./region { Arc, Axis, Range, Region }
@@ -20,6 +23,7 @@ type Command =
   | info(results: cli.File)              // list a result file's parts, materials and load cases
   | extract(results: cli.File, Extract)  // save a region's model, and list its highest stresses
   | show(model: cli.File, table: Table)  // print a model's points, elements, faces or loads as CSV
+  | peaks(model: cli.File, PeakOptions)  // list a model's separate peaks of stress
   | sample(Sample)                       // make up a result file for a gear with 24 teeth
 
 data Extract {
@@ -43,12 +47,19 @@ fn has_repeats(cases: [Factored]) -> Bool {
   Set.of(cases.map(factored => factored.case_number)).size < cases.size
 }
 
+data PeakOptions {
+  measure: Measure = :mises,  // the stress to rank by
+  drop: Percent = 10.0,       // how far below its peak a zone reaches, from 0 to 100
+  top: Size = 10,             // how many peaks to list
+}
+
 data Sample {
   out: cli.File,              // where to save the result file
   detail: sample.Detail = 2,  // the gear has 1,296 times the cube of this many elements
 }
 
 Command is cli.Cli
+PeakOptions is cli.Cli { measure as "--by MEASURE", drop as "--drop PERCENT" }
 Sample is cli.Cli { out as "-o --out RESULTS" }
 
 Extract is cli.Cli {
@@ -167,12 +178,28 @@ fn read_region(input: Path, options: Extract) -> Extraction {
   })
 }
 
-fn show(path: Path, wanted: Table) {
+fn read_model(path: Path) -> compact.Model {
   // A result file that's named by mistake may not fit in memory.
   if begins_with(path, compact.magic) == false { fail Refusal.not_a_model }
 
-  model = compact.decode(io.read(path)) else fail Refusal.not_a_model
+  compact.decode(io.read(path)) else fail Refusal.not_a_model
+}
+
+fn show(path: Path, wanted: Table) {
+  model = read_model(path)
   io.with_stdout(add => tables.print(model, wanted, add))
+}
+
+fn list_peaks(path: Path, options: PeakOptions) -> u8 {
+  model = read_model(path)
+  found = peaks.find(model, options.measure, Drop(options.drop), options.top)
+    else fail Refusal.not_a_model
+  io.write_stdout(report.describe_peaks(model, options.measure, found))
+  if model.unknown_count() > 0 {
+    return io.report(exit_incomplete, "gearcut: some results are missing")
+  }
+
+  0
 }
 
 // A file that's already there may be a real analysis, so it's left alone.
@@ -202,6 +229,7 @@ fn run(command: Command) -> u8 {
     :info(results) => io.write_stdout(result_file.with_open(results.path(), info.describe))
     :extract(results, options) => return extract(results.path(), options.out.path(), options)
     :show(model, wanted) => show(model.path(), wanted)
+    :peaks(model, options) => return list_peaks(model.path(), options)
     :sample(options) => save_sample(options.out.path(), options.detail)
   }
 

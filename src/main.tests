@@ -6,6 +6,7 @@ import csv
 import file_details
 import sim
 import ./fixtures { Case, bar_file, brick, file_of, steel_gear, steel_shaft, tension }
+import ./mesh { Element, ElementNumber, Node, NodeNumber, Position }
 import ./stress { Stress }
 
 fn with_bar(scene: fn()) {
@@ -467,4 +468,159 @@ test "a sample doesn't replace a file that arrives while it's being written" wit
 
 test "whatever fails, a sample is whole or isn't there" with scenarios {
   with_bar(() => check_all_or_nothing("sample -o gear.gsr --detail 1"))
+}
+
+test "peaks lists each side of the sample tooth's root once" with scenarios {
+  by_mises = """
+    Peaks: 3
+
+    Rank  Von Mises    Node  Part  Material        x         y   z  Zone  Notes
+       1    646.136  100231     2         3  42.9079  -2.81233  20     3      -
+       2     610.96  100595     2         3  42.9079   2.81233  20     3      -
+       3    67.9246  100217     2         2  38.9165  -2.55072  20     6      -
+
+    """
+  by_compression = """
+    Peaks: 2
+
+    Rank  Compression    Node  Part  Material        x         y   z  Zone  Notes
+       1       721.79  100231     2         3  42.9079  -2.81233  20    59      -
+       2      63.8441  100217     2         2  38.9165  -2.55072  20    47    cut
+
+    """
+  extracted = """
+    Region: 336 elements, 588 points, 328 outer faces (96 cut)
+    Loads: 1.5 * case 1 (tooth load) + 1 * case 2 (press fit)
+
+    Rank  Von Mises    Node  Part  Material        x         y        z
+       1    646.136  100231     2         3  42.9079  -2.81233       20
+       2    628.194  100230     2         3  42.9079  -2.81233  16.6667
+       3     610.96  100595     2         3  42.9079   2.81233       20
+
+    """
+  tooth = "--part 2 --angle -7.5:7.5 --case 1=1.5 --case 2=1 --top 3"
+  with_bar(() => {
+    expect run_command("sample -o gear.gsr") == CommandResult {}
+    expect run_command("extract gear.gsr -o tooth.gsm {tooth}")
+      == CommandResult { stdout: extracted }
+    expect run_command("peaks tooth.gsm") == CommandResult { stdout: by_mises }
+    expect run_command("peaks tooth.gsm --by compression --drop 50")
+      == CommandResult { stdout: by_compression }
+  })
+}
+
+// Nine bricks along x from 32 to 41. The first has its own material, and the seventh has no result.
+fn pulled_bar() -> List<u8> {
+  elements = List.filled_by(9, at => Element {
+    number: ElementNumber(u32(at + 1)),
+    group: if at == 0 { fixtures.bronze_gear } else { steel_gear },
+    corners: cross_section(at) + cross_section(at + 1),
+  })
+
+  var results: List<Stress?> = [Stress.of([128.0, 128.0, 128.0, 32.0, 32.0, 32.0])]
+  for pull in [200.0, 200.0, 128.0, 180.0, 180.0] { results.push(tension(pull)) }
+  results.append([none, tension(170.0), tension(170.0)])
+  file_of(elements, [Case { number: 1, name: "pull", results }])
+}
+
+fn cross_section(at: Int) -> List<Node> {
+  var nodes = List<Node>()
+  for corner, (y, z) in [(0, 0), (2, 0), (2, 2), (0, 2)] {
+    position = Position { x: F32(32 + at), y: F32(y), z: F32(z) }
+    nodes.push(Node { number: NodeNumber(u32(11 + 10 * at + corner)), position })
+  }
+
+  nodes
+}
+
+// What peaks gives for the pulled bar, whose report always ends with the warning.
+fn incomplete(beginning: Str) -> CommandResult {
+  stdout = """
+    {beginning}
+
+    INCOMPLETE: results are missing for 8 of 40 points.
+    They have no value and aren't ranked, so the true peak may be higher.
+
+    """
+  CommandResult { exit_code: 3, stdout, stderr: "gearcut: some results are missing\n" }
+}
+
+test "peaks notes cuts and missing values, and always warns of the missing ones" with scenarios {
+  extracted = """
+    Region: 8 elements, 40 points, 34 outer faces (1 cut)
+    Loads: 1 * case 1 (pull)
+
+    Rank  Von Mises  Node  Part  Material   x  y  z
+       1        200    21     1         1  33  0  0
+
+    INCOMPLETE: results are missing for 8 of 40 points.
+    They have no value and aren't ranked, so the true peak may be higher.
+    Case 1 has no result for 1 element: 7
+
+    """
+  by_tension = """
+    Peaks: 4
+
+    Rank  Tension  Node  Part  Material   x  y  z  Zone        Notes
+       1      200    21     1         1  33  0  0     8            -
+       2      192    11     1         2  32  0  0     8            -
+       3      180    61     1         1  37  0  0     4      missing
+       4      170    91     1         1  40  0  0     4  cut,missing
+    """
+  by_shear = """
+    Peaks: 3
+
+    Rank  Shear  Node  Part  Material   x  y  z  Zone        Notes
+       1    100    21     1         1  33  0  0    12            -
+       2     85    91     1         1  40  0  0     4  cut,missing
+    """
+  with_bar(() => {
+    write_file("bar.gsr", pulled_bar())
+    outcome = extract_bar("--case 1=1 --x 32:40 --top 1")
+    expect outcome.exit_code == 3 and outcome.stdout == extracted
+    expect run_command("peaks cut.gsm --by tension") == incomplete(by_tension)
+    expect run_command("peaks cut.gsm --by shear --drop 20.5 --top 2") == incomplete(by_shear)
+    expect run_command("peaks cut.gsm --by compression") == incomplete("Peaks: 0")
+    expect run_command("peaks cut.gsm --top 0") == incomplete("Peaks: 4")
+  })
+}
+
+test "peaks exits with 2 for a wrong option" with scenarios {
+  options = each(
+    "--by stress",
+    "--by shear --by tension",
+    "--drop -1",
+    "--drop 100.1",
+    "--drop nan",
+    "--drop 10%",
+    "--top -1",
+    "--top 1.5",
+    "-o other.gsm",
+  )
+  with_bar(() => {
+    expect extract_bar("--case 10=1").exit_code == 0
+    expect run_command("peaks cut.gsm {options}").exit_code == 2
+  })
+}
+
+test "peaks refuses what show refuses, in the same words" with scenarios {
+  with_bar(() => {
+    expect extract_bar("--case 10=1").exit_code == 0
+    saved = read_file_bytes("cut.gsm") else panic("it was just saved")
+    write_file("short.gsm", saved[..saved.size - 1])
+    write_file("empty.gsm", "")
+    for name in ["bar.gsr", "short.gsm", "empty.gsm", "gone.gsm"] {
+      refused = run_command("peaks {name}")
+      expect refused.exit_code == 1 and refused == run_command("show {name} points")
+    }
+  })
+}
+
+test "peaks refuses a model with a stress that isn't a number" with scenarios {
+  member = mesh.Member { element: brick(1, steel_gear, 0), stress: tension(F64.nan()) }
+  with_bar(() => {
+    write_file("cut.gsm", compact.build([], [member]).encode())
+    expect run_command("peaks cut.gsm")
+      == failure("that file isn't a model that extract saved, or it's damaged")
+  })
 }

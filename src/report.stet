@@ -1,8 +1,10 @@
-// What the extract command prints.
+// What the extract and peaks commands print.
 import printf
 import unicode
 import ./extraction { Gap }
-import ./model { Model, Term }
+import ./measures { Measure }
+import ./model { Model, Point, Term }
+import ./peaks { Peak, Peaks }
 import ./ranking { HotSpot }
 
 const max_listed_elements = 10
@@ -11,6 +13,15 @@ pub fn describe(model: Model, spots: [HotSpot], gaps: [Gap]) -> Text {
   var sections = [summary(model)].list()
   if not spots.is_empty() { sections.push(hot_spot_table(spots)) }
   if model.unknown_count() > 0 { sections.push(warning(model, gaps)) }
+  sections.join("\n")
+}
+
+pub fn describe_peaks(model: Model, measure: Measure, found: Peaks) -> Text {
+  var sections: List<Text> = ["Peaks: {found.count.with_commas()}\n"]
+  if not found.listed.is_empty() { sections.push(peak_table(model, measure, found.listed)) }
+
+  // A saved model doesn't say which elements had no result.
+  if model.unknown_count() > 0 { sections.push(warning(model, [])) }
   sections.join("\n")
 }
 
@@ -29,23 +40,46 @@ fn term_text(term: Term) -> Text {
 }
 
 fn hot_spot_table(spots: [HotSpot]) -> Text {
-  var rows: List<List<Text>> = [["Rank", "Von Mises", "Node", "Part", "Material", "x", "y", "z"]]
-  for at, spot in spots {
-    node = spot.point.node
-    group = spot.point.group
-    rows.push([
-      "{at + 1}",
-      rounded(spot.severity),
-      "{u32(node.number)}",
-      "{group.part}",
-      "{group.material}",
-      rounded(node.position.x),
-      rounded(node.position.y),
-      rounded(node.position.z),
-    ])
-  }
+  var rows: List<List<Text>> = [place_headings(:mises)]
+  for at, spot in spots { rows.push(place_cells(at + 1, spot.severity, spot.point)) }
 
   unicode.format_table(rows, [unicode.Align.right; 8])
+}
+
+fn peak_table(model: Model, measure: Measure, listed: [Peak]) -> Text {
+  var rows: List<List<Text>> = [place_headings(measure) + ["Zone", "Notes"]]
+  for at, peak in listed {
+    spot = peak.zone.peak
+    cells = place_cells(at + 1, spot.level, model.points[spot.row])
+    rows.push(cells + ["{peak.zone.rows.size}", notes(peak.is_cut, peak.is_beside_missing)])
+  }
+
+  unicode.format_table(rows, [unicode.Align.right; 10])
+}
+
+table notes(is_cut: Bool, is_beside_missing: Bool) -> Str {
+  true  | true  => "cut,missing"
+  true  | false => "cut"
+  false | true  => "missing"
+  false | false => "-"
+}
+
+fn place_headings(measure: Measure) -> List<Text> {
+  ["Rank", measure.heading, "Node", "Part", "Material", "x", "y", "z"]
+}
+
+fn place_cells(rank: Int, severity: F64, point: Point) -> List<Text> {
+  node = point.node
+  [
+    "{rank}",
+    rounded(severity),
+    "{u32(node.number)}",
+    "{point.group.part}",
+    "{point.group.material}",
+    rounded(node.position.x),
+    rounded(node.position.y),
+    rounded(node.position.z),
+  ]
 }
 
 // Significant digits suit any units, as fixed places wouldn't.
