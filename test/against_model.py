@@ -61,6 +61,23 @@ def von_mises(stress):
     return math.sqrt(1.5 * sum((s - mean) ** 2 for s in stress[:3]) + 3 * sum(s * s for s in stress[3:]))
 
 
+def principals(stress):
+    """Solves the cubic, which is precise enough for random stresses. The largest comes first."""
+    mean, size = sum(stress[:3]) / 3, von_mises(stress) / 3
+    a, b, c = ((s - mean) / size for s in stress[:3])
+    d, e, f = (s / size for s in stress[3:])
+    angle = math.acos((a * b * c + 2 * d * e * f - a * e * e - b * f * f - c * d * d) / 2) / 3
+    return sorted((mean + 2 * size * math.cos(angle + k * math.tau / 3) for k in range(3)), reverse=True)
+
+
+MEASURES = {
+    "mises": von_mises,
+    "tension": lambda stress: principals(stress)[0],
+    "compression": lambda stress: -principals(stress)[2],
+    "shear": lambda stress: (principals(stress)[0] - principals(stress)[2]) / 2,
+}
+
+
 def make_analysis(rng, width, start=0):
     solids = []
     for origin in itertools.product(range(-start, -start - 2 * width, -2), repeat=3):
@@ -163,6 +180,53 @@ def check(nodes, elements, cases, factors, options, is_inside):
     ], extracted.stdout
 
     check_warning(nodes, elements, cases, factors, places, len(places) - len(known), extracted.stdout)
+
+    # Finding every point's zone on its own would take too long in the largest regions.
+    if len(places) < 1000:
+        check_peaks(nodes, inside, {place: everywhere[place] for place in known}, extracted)
+
+
+def check_peaks(nodes, inside, stresses, extracted):
+    neighbors = defaultdict(set)
+    for element in inside:
+        corners = {(nodes[corner], element.part, element.material) for corner in element.corners}
+        for place in corners:
+            neighbors[place] |= corners
+    on_cuts = {node for row in table("faces") if row["kind"] == "cut" for node in numbers(row["nodes"])}
+    positions = {number: position for position, number in nodes.items()}
+    warning = [line for line in extracted.stdout.splitlines() if line.startswith(("INCOMPLETE", "They"))]
+
+    for (name, formula), drop in itertools.product(MEASURES.items(), [0, 12.5, 45, 100]):
+        levels = {
+            place: formula(stress) if formula(stress) >= 1e-6 * max(map(abs, stress)) else 0
+            for place, stress in stresses.items()
+        }
+        rank = lambda place: (-levels[place], place)
+        zones = {place: zone_of(place, levels, neighbors, drop) for place in levels if levels[place] > 0}
+        peaks = sorted((place for place in zones if min(zones[place], key=rank) == place), key=rank)
+        expected = []
+        for at, place in enumerate(peaks, 1):
+            notes = ["cut"] * any(node in on_cuts for node, _, _ in zones[place])
+            notes += ["missing"] * any(neighbors[member] - levels.keys() for member in zones[place])
+            cells = [at, "%.6g" % levels[place], *place, *positions[place[0]], len(zones[place])]
+            expected.append([*map(str, cells), ",".join(notes) or "-"])
+
+        found = run("peaks", "out.gsm", f"--by={name}", f"--drop={drop}", "--top=1000")
+        sections = [section.splitlines() for section in found.stdout.split("\n\n")]
+        assert found.returncode == extracted.returncode, found
+        assert sections.pop(0) == [f"Peaks: {len(peaks)}"], found
+        if peaks:
+            assert [line.split() for line in sections.pop(0)[1:]] == expected, found
+        assert sections == ([warning] if warning else []), found
+
+
+def zone_of(start, levels, neighbors, drop):
+    zone, edge = set(), {start}
+    while edge:
+        zone |= edge
+        beyond = set().union(*(neighbors[place] for place in edge)) - zone
+        edge = {p for p in beyond if p in levels and levels[start] - levels[p] <= levels[start] * (drop / 100)}
+    return zone
 
 
 def check_warning(nodes, elements, cases, factors, places, unknown_count, report):

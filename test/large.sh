@@ -14,3 +14,13 @@ test "$("$PROGRAM" show all.gsm elements | wc -l)" = 1296001
 # Where the cut is made changes no value, so each of the tooth's points is in the whole model too.
 "$PROGRAM" show tooth.gsm points | cut -d, -f2- > tooth.csv
 test "$("$PROGRAM" show all.gsm points | cut -d, -f2- | grep -cxFf tooth.csv)" = 20182
+
+# However fine the mesh, each side of the root is listed once.
+"$PROGRAM" peaks all.gsm --top 2 | awk 'NR > 3 { print $6, $7, $8 }' > root.txt
+printf '42.9079 -2.81233 20\n42.9079 2.81233 20\n' | cmp - root.txt
+
+# With no limit on the drop, each part and material is one zone.
+"$PROGRAM" peaks all.gsm --by shear --drop 100 > groups.txt
+grep -qx 'Peaks: 3' groups.txt
+test "$(awk 'NR > 3 { sum += $9 } END { print sum }' groups.txt)" = \
+  "$("$PROGRAM" show all.gsm points | tail -n +2 | wc -l)"
