@@ -24,3 +24,15 @@ pub fn Drop.new(percent: Percent) -> Drop {
 
 // Whether `level` is no more than this far below `top`.
 pub fn Drop.allows(self, top: Severity, level: Severity) -> Bool { level * @whole >= top * @kept }
+
+// Rounding never puts a point outside its own zone.
+pub proof fn allows_tie(drop: Drop, top: Severity) {
+  require top >= 0.0
+  claim drop.allows(top, top)
+}
+
+// Nor does it let a higher point's zone reach further down than a lower point's.
+pub proof fn lower_allows_more(drop: Drop, higher: Severity, lower: Severity, level: Severity) {
+  require lower <= higher, drop.allows(higher, level)
+  claim drop.allows(lower, level)
+}

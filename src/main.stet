@@ -191,9 +191,27 @@ fn show(path: Path, wanted: Table) {
 }
 
 fn list_peaks(path: Path, options: PeakOptions) -> u8 {
+  // The exit code is 0 only if every point of the model has a value.
+  claim if succeeds {
+    any read_model(_) returned model {
+      result == if model.points.any(point => point.stress is none) { 3 } else { 0 }
+    }
+  }
+
+  // The search is given that model, measured as the options ask.
+  claim before peaks.find(terrain, top) {
+    top == options.top
+      and identical(terrain.drop, Drop(options.drop))
+      and any read_model(_) returned model {
+        identical(terrain.neighbors.model, model)
+          and peaks.are_levels_of(terrain.levels, model.points, options.measure)
+      }
+  }
+
   model = read_model(path)
-  found = peaks.find(model, options.measure, Drop(options.drop), options.top)
-    else fail Refusal.not_a_model
+  terrain =
+    peaks.terrain_of(model, options.measure, Drop(options.drop)) else fail Refusal.not_a_model
+  found = peaks.find(terrain, options.top)
   io.write_stdout(report.describe_peaks(model, options.measure, found))
   if model.unknown_count() > 0 {
     return io.report(exit_incomplete, "gearcut: some results are missing")

@@ -2,21 +2,65 @@
 import ./drops { Drop }
 import ./measures { Measure }
 import ./mesh { NodeNumber }
-import ./model { Model, Point }
-import ./neighbors { Neighbors }
+import ./model { Face, Model, Point }
+import ./neighbors { Neighbors, are_neighbors }
 import ./ranking { Severity }
-import ./zones { Terrain, Zone }
+import ./zones { Spot, Terrain, Zone }
 
 pub data Peak { zone: Zone, is_cut: Bool, is_beside_missing: Bool }
 
 // `count` includes the peaks that aren't listed.
 pub data Peaks { count: Size, listed: List<Peak> }
 
-// Lists the first `top` peaks. Returns none if a point's stress can't be measured, which is never
-// so in a model that extract saved.
-pub fn find(model: Model, measure: Measure, drop: Drop, top: Size) -> Peaks? {
+// Returns none if a point's stress can't be measured, which is never so in a model that extract
+// saved.
+pub fn terrain_of(model: Model, measure: Measure, drop: Drop) -> Terrain? {
+  claim (result is none)
+    == model.points.any(point => point.stress is some(known) and measure.severity(known) is none)
+
+  claim if result is some(terrain) {
+    identical(terrain.neighbors.model, model)
+      and identical(terrain.drop, drop)
+      and are_levels_of(terrain.levels, model.points, measure)
+  }
+
   levels = try levels_of(model.points, measure)
-  terrain = Terrain { neighbors: Neighbors(model), levels, drop }
+  Terrain { neighbors: Neighbors(model), levels, drop }
+}
+
+// Lists the first `top` peaks.
+pub fn find(terrain: Terrain, top: Size) -> Peaks {
+  spec listed_zones = result.listed.map(peak => peak.zone)
+  claim result.listed.size == min(top, result.count)
+  claim result.count == zones.find(terrain).size
+  claim every peak in result.listed { zones.is_peak_zone(terrain, peak.zone) }
+  claim zones.are_in_order(terrain, listed_zones)
+
+  // No hot place is hidden.
+  claim every spot: Spot {
+    if top > 0 and zones.is_stressed(terrain, spot) {
+      result.listed.any(peak => zones.stands_for(terrain, peak.zone.peak, spot))
+        or (result.count > top
+          and zones.ranks_ahead(terrain, result.listed[top - 1].zone.peak, spot))
+    }
+  }
+
+  // No place is listed twice.
+  claim zones.are_apart(listed_zones)
+
+  // A point with no value is never a peak or part of a zone, and a zone stays within one group.
+  claim every peak in result.listed { zones.is_sound(terrain, peak.zone) }
+
+  claim every peak in result.listed {
+    peak.is_cut == peak.zone.rows.any(row => is_on_cut(terrain.neighbors.model, row))
+  }
+
+  claim every peak in result.listed {
+    peak.is_beside_missing
+      == peak.zone.rows.any(row => has_missing_neighbor(terrain.neighbors.model, row))
+  }
+
+  model = terrain.neighbors.model
   found = zones.find(terrain)
   on_cuts = cut_nodes(model)
   listed = found.first_items(top).map(zone => Peak {
@@ -39,6 +83,10 @@ fn levels_of(points: [Point], measure: Measure) -> List<Severity?>? {
 
 // These are nodes and not points, since a cut face of any part or material counts.
 fn cut_nodes(model: Model) -> Set<NodeNumber> {
+  claim every node: NodeNumber {
+    result.has(node) == model.faces.any(face => is_cut_at(model, face, node))
+  }
+
   var nodes = Set<NodeNumber>()
   for face in model.faces {
     if face.kind != :cut { continue }
@@ -49,5 +97,33 @@ fn cut_nodes(model: Model) -> Set<NodeNumber> {
 }
 
 fn is_beside_missing(neighbors: Neighbors, row: Size) -> Bool {
+  claim result == has_missing_neighbor(neighbors.model, row)
+
   neighbors.around(row).any(other => neighbors.model.points[other].stress is none)
+}
+
+// Each point has the measure of its own stress, and has none just if it has no stress.
+pub spec fn are_levels_of(levels: [Severity?], points: [Point], measure: Measure) -> Bool {
+  levels.size == points.size and every row, point in points {
+    if point.stress is some(known) {
+      levels[row] is not none and identical(levels[row], measure.severity(known))
+    } else {
+      levels[row] is none
+    }
+  }
+}
+
+spec fn is_cut_at(model: Model, face: Face, node: NodeNumber) -> Bool {
+  face.kind == :cut and face.corners.any(row => model.points.get(row)?.node.number == node)
+}
+
+spec fn is_on_cut(model: Model, row: Size) -> Bool {
+  model.points.get(row) is some(point)
+    and model.faces.any(face => is_cut_at(model, face, point.node.number))
+}
+
+spec fn has_missing_neighbor(model: Model, row: Size) -> Bool {
+  any other in 0..model.points.size {
+    are_neighbors(model, row, other) and model.points[other].stress is none
+  }
 }

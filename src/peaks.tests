@@ -8,11 +8,14 @@ fn member(x: Int, stress: Stress?, group: Group = steel_gear, y: Int = 0) -> Mem
 
 fn left_out(kept: Member) -> Member { Member { ..kept, is_inside: false } }
 
+fn peaks_of(built: Model, measure: Measure, percent: F64, top: Size) -> Peaks {
+  find(terrain_of(built, measure, Drop(percent)) else panic("the stresses are finite"), top)
+}
+
 // Each listed peak's node and part, and whether it's cut and beside a missing value.
 fn notes_of(members: [Member], percent: F64 = 10.0) -> List<(u32, u32, Bool, Bool)> {
   built = model.build([], members)
-  found = find(built, :mises, Drop(percent), 10) else panic("the stresses are finite")
-  found.listed.map(peak => {
+  peaks_of(built, :mises, percent, 10).listed.map(peak => {
     point = built.points[peak.zone.peak.row]
     (u32(point.node.number), point.group.part, peak.is_cut, peak.is_beside_missing)
   })
@@ -23,10 +26,10 @@ test "every peak is counted, and just the first are listed" {
     model.build([], [member(0, tension(5.0)), member(2, tension(9.0)), member(4, tension(7.0))])
 
   top = each(0..5)
-  found = find(built, :tension, Drop(10.0), top) else panic("the stresses are finite")
+  found = peaks_of(built, :tension, 10.0, top)
   expect found.count == 3
   expect found.listed.map(peak => F64(peak.zone.peak.level)) == [9.0, 7.0, 5.0].first_items(top)
-  expect find(built, :compression, Drop(10.0), top)?.count == 0
+  expect peaks_of(built, :compression, 10.0, top).count == 0
 }
 
 test "a zone is cut if any of its points is, and not just its peak" {
@@ -61,5 +64,5 @@ test "another part's missing value isn't a neighbor" {
 
 test "a stress that isn't finite is neither ranked nor taken for a missing one" {
   built = model.build([], [member(0, tension(5.0)), member(2, tension(F64.nan()))])
-  expect find(built, each(Measure.all), Drop(10.0), 10) is none
+  expect terrain_of(built, each(Measure.all), Drop(10.0)) is none
 }

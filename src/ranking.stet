@@ -91,6 +91,6 @@ pub fn tie_breaker(point: Point) -> (u32, u32, u32) {
   (u32(point.node.number), point.group.part, point.group.material)
 }
 
-spec fn numbers_of(point: Point) -> (u32, u32, u32) {
+pub spec fn numbers_of(point: Point) -> (u32, u32, u32) {
   (u32(point.node.number), point.group.part, point.group.material)
 }

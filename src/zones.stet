@@ -1,10 +1,13 @@
 // Finds the points that rank first in their own zones.
+part proofs/zones
+
 import ./drops { Drop }
-import ./neighbors { Neighbors }
+import ./neighbors { Neighbors, are_neighbors }
 import ./ranking { Severity }
 
 // `levels` has the measure at each of the model's points, or none if the point has no value.
 pub data Terrain { neighbors: Neighbors, levels: List<Severity?>, drop: Drop }
+  where levels.size == neighbors.model.points.size
 
 // A point and its measure.
 pub data Spot { row: Size, level: Severity }
@@ -18,13 +21,39 @@ pub data Zone { peak: Spot, rows: List<Size> }
 // meets an earlier flood, then its zone has the point that began that one, so it isn't a peak.
 // No point is flooded twice, whatever the drop.
 pub fn find(terrain: Terrain) -> List<Zone> {
+  claim every zone in result { is_peak_zone(terrain, zone) }
+  claim are_in_order(terrain, result)
+
+  // No hot place is hidden, and so no peak is missed.
+  claim every spot: Spot {
+    if is_stressed(terrain, spot) { result.any(zone => stands_for(terrain, zone.peak, spot)) }
+  }
+
+  // No place is there twice.
+  claim are_apart(result)
+
+  // A zone has its own peak, and only points with a value in the peak's part and material.
+  claim every zone in result { is_sound(terrain, zone) } by { zone_is_sound(terrain, zone) }
+
+  spots = ranked(terrain)
   var zones = List<Zone>()
   var flooded_in = List.filled<Size?>(terrain.levels.size, none)
-  for turn, spot in ranked(terrain) {
-    if flooded_in[spot.row] is not none { continue }
+  for turn, spot in spots {
+    invariant is_swept(terrain, spots, turn, flooded_in, zones)
 
+    if flooded_in[spot.row] is not none {
+      proof after_skip(terrain, spots, turn, flooded_in, zones)
+      continue
+    }
+
+    spec before = flooded_in
     (rows, is_alone) = flood(terrain, spot, turn, edit flooded_in)
-    if is_alone { zones.push(Zone { peak: spot, rows }) }
+    if is_alone {
+      proof after_peak(terrain, spots, turn, before, flooded_in, zones, Zone { peak: spot, rows })
+      zones.push(Zone { peak: spot, rows })
+    } else {
+      proof after_meeting(terrain, spots, turn, before, flooded_in, zones, rows)
+    }
   }
 
   zones
@@ -32,9 +61,16 @@ pub fn find(terrain: Terrain) -> List<Zone> {
 
 // The points whose measure is above 0, in order of rank.
 fn ranked(terrain: Terrain) -> List<Spot> {
+  claim is_ranking(terrain, result)
+
   points = terrain.neighbors.model.points
   var spots = List<Spot>()
   for row, value in terrain.levels {
+    invariant every spot in spots { is_stressed(terrain, spot) }
+    invariant every spot: Spot {
+      if spot.row < row and is_stressed(terrain, spot) { spots.any(each => identical(each, spot)) }
+    }
+
     if value is some(level) and level > 0.0 { spots.push(Spot { row, level }) }
   }
 
@@ -51,13 +87,35 @@ fn flood(
   turn: Size,
   edit flooded_in: List<Size?>,
 ) -> (List<Size>, Bool) {
+  proved require is_stressed(terrain, start), flooded_in.size == terrain.levels.size
+  proved require flooded_in[start.row] is none, not flooded_in.has(turn)
+  claim is_flood(terrain, start, turn, old flooded_in, flooded_in, result.0)
+  claim if result.1 { is_closed(terrain, start.level, result.0, result.0) }
+  claim if not result.1 { meets_earlier(terrain, result.0, old flooded_in) }
+
+  proof begins_in_zone(terrain, start)
   var rows: List<Size> = [start.row], done: Size = 0, is_alone = true
   flooded_in[start.row] = turn
   while done < rows.size {
-    for row in terrain.neighbors.around(rows[done]) {
+    invariant done <= rows.size and is_flood(terrain, start, turn, old flooded_in, flooded_in, rows)
+    invariant if is_alone { is_closed(terrain, start.level, rows[..done], rows) }
+    invariant if not is_alone { meets_earlier(terrain, rows, old flooded_in) }
+
+    from = rows[done]
+    around = terrain.neighbors.around(from)
+    for at, row in around {
+      invariant done < rows.size and rows[done] == from
+      invariant is_flood(terrain, start, turn, old flooded_in, flooded_in, rows)
+      invariant if is_alone { is_closed(terrain, start.level, rows[..done], rows) }
+      invariant if not is_alone { meets_earlier(terrain, rows, old flooded_in) }
+      invariant every seen in around[..at] {
+        if is_alone and is_high_enough(terrain, start.level, seen) { rows.has(seen) }
+      }
+
       if flooded_in[row] is some(earlier) {
         if earlier != turn { is_alone = false }
       } else if terrain.levels[row] is some(level) and terrain.drop.allows(start.level, level) {
+        proof one_more_step(terrain, start.level, start.row, from, row)
         flooded_in[row] = turn
         rows.push(row)
       }
@@ -67,4 +125,89 @@ fn flood(
   }
 
   (rows, is_alone)
+}
+
+// The point has that measure, which is above 0.
+pub spec fn is_stressed(terrain: Terrain, spot: Spot) -> Bool {
+  spot.row < terrain.levels.size
+    and terrain.levels[spot.row] is some(level)
+    and identical(level, spot.level)
+    and level > 0.0
+}
+
+// The point has a value, which is no more than the drop below `top`.
+pub spec fn is_high_enough(terrain: Terrain, top: Severity, row: Size) -> Bool {
+  row < terrain.levels.size
+    and terrain.levels[row] is some(level)
+    and terrain.drop.allows(top, level)
+}
+
+pub spec data Walk { rows: List<Size> }
+
+// The walk goes from neighbor to neighbor, using only points that are high enough.
+pub spec fn joins(terrain: Terrain, top: Severity, walk: Walk, from: Size, to: Size) -> Bool {
+  walk.rows.size > 0
+    and walk.rows[0] == from
+    and walk.rows[walk.rows.size - 1] == to
+    and (every row in walk.rows { is_high_enough(terrain, top, row) })
+    and every at in 1..walk.rows.size {
+      are_neighbors(terrain.neighbors.model, walk.rows[at - 1], walk.rows[at])
+    }
+}
+
+pub spec fn are_joined(terrain: Terrain, top: Severity, from: Size, to: Size) -> Bool {
+  opaque
+  any walk: Walk { joins(terrain, top, walk, from, to) }
+}
+
+pub spec fn is_in_zone(terrain: Terrain, center: Spot, row: Size) -> Bool {
+  are_joined(terrain, center.level, center.row, row)
+}
+
+// The first is higher than the second, or else is as high and doesn't lose the tie.
+pub spec fn ranks_ahead(terrain: Terrain, first: Spot, second: Spot) -> Bool {
+  first.level > second.level
+    or (first.level == second.level
+      and terrain.neighbors.model.points.get(first.row) is some(first_point)
+      and terrain.neighbors.model.points.get(second.row) is some(second_point)
+      and ranking.numbers_of(first_point) <= ranking.numbers_of(second_point))
+}
+
+// The rows are exactly the peak's zone, once each, and the peak ranks first among them.
+pub spec fn is_peak_zone(terrain: Terrain, zone: Zone) -> Bool {
+  is_stressed(terrain, zone.peak)
+    and zone.rows.all_distinct(row => row)
+    and (every row: Size { zone.rows.has(row) == is_in_zone(terrain, zone.peak, row) })
+    and every other: Spot {
+      if is_stressed(terrain, other) and zone.rows.has(other.row) {
+        ranks_ahead(terrain, zone.peak, other)
+      }
+    }
+}
+
+// The peak is in the spot's zone, and is that spot or ranks ahead of it.
+pub spec fn stands_for(terrain: Terrain, peak: Spot, spot: Spot) -> Bool {
+  is_in_zone(terrain, spot, peak.row) and ranks_ahead(terrain, peak, spot)
+}
+
+pub spec fn is_sound(terrain: Terrain, zone: Zone) -> Bool {
+  points = terrain.neighbors.model.points
+  zone.rows.has(zone.peak.row) and every row in zone.rows {
+    terrain.levels.get(row) is some(some(_))
+      and points.get(row)?.group == points.get(zone.peak.row)?.group
+  }
+}
+
+pub spec fn are_in_order(terrain: Terrain, zones: [Zone]) -> Bool {
+  every later in 0..zones.size {
+    every earlier in 0..later { ranks_ahead(terrain, zones[earlier].peak, zones[later].peak) }
+  }
+}
+
+pub spec fn are_apart(zones: [Zone]) -> Bool {
+  every later in 0..zones.size {
+    every earlier in 0..later {
+      every row in zones[earlier].rows { not zones[later].rows.has(row) }
+    }
+  }
 }

@@ -1,0 +1,384 @@
+// Shows that flooding each point once finds the peaks and zones that the claims define by walks.
+part of zones
+
+proof fn begins_in_zone(terrain: Terrain, start: Spot) {
+  require is_stressed(terrain, start)
+  claim is_in_zone(terrain, start, start.row)
+
+  drops.allows_tie(terrain.drop, start.level)
+  by_walk(terrain, start.level, Walk { rows: [start.row] }, start.row, start.row)
+}
+
+proof fn by_walk(terrain: Terrain, top: Severity, walk: Walk, from: Size, to: Size) {
+  require joins(terrain, top, walk, from, to)
+  claim are_joined(terrain, top, from, to)
+}
+
+proof fn ends_are_high(terrain: Terrain, top: Severity, from: Size, to: Size) {
+  require are_joined(terrain, top, from, to)
+  claim is_high_enough(terrain, top, from), is_high_enough(terrain, top, to)
+}
+
+proof fn one_more_step(terrain: Terrain, top: Severity, from: Size, to: Size, next: Size) {
+  require are_joined(terrain, top, from, to)
+  require are_neighbors(terrain.neighbors.model, to, next), is_high_enough(terrain, top, next)
+  claim are_joined(terrain, top, from, next)
+
+  prove every walk: Walk {
+    if joins(terrain, top, walk, from, to) { are_joined(terrain, top, from, next) }
+  } by {
+    by_walk(terrain, top, Walk { rows: walk.rows + [next] }, from, next)
+  }
+}
+
+proof fn both_ways(terrain: Terrain, top: Severity, from: Size, to: Size) {
+  require are_joined(terrain, top, from, to)
+  claim are_joined(terrain, top, to, from)
+
+  prove every walk: Walk {
+    if joins(terrain, top, walk, from, to) { are_joined(terrain, top, to, from) }
+  } by {
+    by_walk(terrain, top, Walk { rows: walk.rows.reversed() }, to, from)
+  }
+}
+
+proof fn end_to_end(terrain: Terrain, top: Severity, from: Size, middle: Size, to: Size) {
+  require are_joined(terrain, top, from, middle), are_joined(terrain, top, middle, to)
+  claim are_joined(terrain, top, from, to)
+
+  prove every walk: Walk {
+    if joins(terrain, top, walk, middle, to) { are_joined(terrain, top, from, to) }
+  } by {
+    along(terrain, top, from, walk, middle, to, walk.rows.size - 1)
+  }
+}
+
+proof fn along(
+  terrain: Terrain,
+  top: Severity,
+  from: Size,
+  walk: Walk,
+  middle: Size,
+  to: Size,
+  at: Int,
+) {
+  require are_joined(terrain, top, from, middle), joins(terrain, top, walk, middle, to)
+  require 0 <= at < walk.rows.size
+  claim are_joined(terrain, top, from, walk.rows[at])
+
+  if at > 0 {
+    along(terrain, top, from, walk, middle, to, at - 1)
+    one_more_step(terrain, top, from, walk.rows[at - 1], walk.rows[at])
+  }
+}
+
+proof fn from_lower(terrain: Terrain, higher: Severity, lower: Severity, from: Size, to: Size) {
+  require are_joined(terrain, higher, from, to), lower <= higher
+  claim are_joined(terrain, lower, from, to)
+
+  prove every row: Size {
+    if is_high_enough(terrain, higher, row) { is_high_enough(terrain, lower, row) }
+  } by {
+    if terrain.levels[row] is some(level) {
+      drops.lower_allows_more(terrain.drop, higher, lower, level)
+    }
+  }
+
+  prove every walk: Walk {
+    if joins(terrain, higher, walk, from, to) { are_joined(terrain, lower, from, to) }
+  } by {
+    by_walk(terrain, lower, walk, from, to)
+  }
+}
+
+proof fn zone_is_sound(terrain: Terrain, zone: Zone) {
+  require is_peak_zone(terrain, zone)
+  claim is_sound(terrain, zone)
+
+  begins_in_zone(terrain, zone.peak)
+  points = terrain.neighbors.model.points
+  prove every row in zone.rows {
+    is_high_enough(terrain, zone.peak.level, row)
+      and points.get(row)?.group == points.get(zone.peak.row)?.group
+  } by {
+    ends_are_high(terrain, zone.peak.level, zone.peak.row, row)
+    ends_are_alike(terrain, zone.peak.level, zone.peak.row, row)
+  }
+}
+
+proof fn ends_are_alike(terrain: Terrain, top: Severity, from: Size, to: Size) {
+  require are_joined(terrain, top, from, to)
+
+  spec points = terrain.neighbors.model.points
+  claim points.get(from)?.group == points.get(to)?.group
+
+  prove every walk: Walk {
+    if joins(terrain, top, walk, from, to) { points.get(from)?.group == points.get(to)?.group }
+  } by {
+    walk_is_alike(terrain, top, walk, from, to, walk.rows.size - 1)
+  }
+}
+
+proof fn walk_is_alike(terrain: Terrain, top: Severity, walk: Walk, from: Size, to: Size, at: Int) {
+  require joins(terrain, top, walk, from, to), 0 <= at < walk.rows.size
+
+  spec points = terrain.neighbors.model.points
+  claim points.get(from)?.group == points.get(walk.rows[at])?.group
+
+  if at > 0 { walk_is_alike(terrain, top, walk, from, to, at - 1) }
+}
+
+// Every neighbor of `done` that's high enough is among `rows`.
+spec fn is_closed(terrain: Terrain, top: Severity, done: [Size], rows: [Size]) -> Bool {
+  every row in done {
+    every other: Size {
+      if are_neighbors(terrain.neighbors.model, row, other)
+          and is_high_enough(terrain, top, other) {
+        rows.has(other)
+      }
+    }
+  }
+}
+
+proof fn stays_inside(terrain: Terrain, top: Severity, rows: [Size], from: Size, to: Size) {
+  require is_closed(terrain, top, rows, rows), rows.has(from), are_joined(terrain, top, from, to)
+  claim rows.has(to)
+
+  prove every walk: Walk {
+    if joins(terrain, top, walk, from, to) { rows.has(to) }
+  } by {
+    walk_stays_inside(terrain, top, rows, walk, from, to, walk.rows.size - 1)
+  }
+}
+
+proof fn walk_stays_inside(
+  terrain: Terrain,
+  top: Severity,
+  rows: [Size],
+  walk: Walk,
+  from: Size,
+  to: Size,
+  at: Int,
+) {
+  require is_closed(terrain, top, rows, rows), rows.has(from), joins(terrain, top, walk, from, to)
+  require 0 <= at < walk.rows.size
+  claim rows.has(walk.rows[at])
+
+  if at > 0 {
+    walk_stays_inside(terrain, top, rows, walk, from, to, at - 1)
+  }
+}
+
+// The rows were dry and are in the start's zone. They're now marked, and nothing else has changed.
+spec fn is_flood(
+  terrain: Terrain,
+  start: Spot,
+  turn: Size,
+  before: [Size?],
+  after: [Size?],
+  rows: [Size],
+) -> Bool {
+  after.size == before.size
+    and rows.has(start.row)
+    and rows.all_distinct(row => row)
+    and (every row in rows {
+      row < before.size and before[row] is none and is_in_zone(terrain, start, row)
+    })
+    and every row, mark in after {
+      mark == if rows.has(row) { some(turn) } else { before[row] }
+    }
+}
+
+spec fn meets_earlier(terrain: Terrain, rows: [Size], before: [Size?]) -> Bool {
+  any row in rows {
+    any other: Size {
+      other < before.size
+        and before[other] is not none
+        and are_neighbors(terrain.neighbors.model, row, other)
+    }
+  }
+}
+
+spec fn is_ranking(terrain: Terrain, spots: [Spot]) -> Bool {
+  (every spot in spots { is_stressed(terrain, spot) })
+    and (every spot: Spot {
+      if is_stressed(terrain, spot) { spots.any(each => identical(each, spot)) }
+    })
+    and every later in 0..spots.size {
+      every earlier in 0..later { ranks_ahead(terrain, spots[earlier], spots[later]) }
+    }
+}
+
+spec fn reaches_peak(terrain: Terrain, top: Severity, row: Size, zones: [Zone]) -> Bool {
+  zones.any(zone => are_joined(terrain, top, row, zone.peak.row))
+}
+
+// What's known once the first `count` spots have had their turns.
+spec fn is_swept(
+  terrain: Terrain,
+  spots: [Spot],
+  count: Int,
+  flooded_in: [Size?],
+  zones: [Zone],
+) -> Bool {
+  0 <= count <= spots.size
+    and flooded_in.size == terrain.levels.size
+    and (every row, mark in flooded_in {
+      if mark is some(turn) {
+        turn < count and reaches_peak(terrain, spots[turn].level, row, zones)
+      }
+    })
+    and (every at in 0..count {
+      flooded_in.get(spots[at].row) is some(some(_))
+        and zones.any(zone => stands_for(terrain, zone.peak, spots[at]))
+    })
+    and (every zone in zones { is_peak_zone(terrain, zone) })
+    and (every zone in zones {
+      every at in count..spots.size { ranks_ahead(terrain, zone.peak, spots[at]) }
+    })
+    and (every zone in zones {
+      every row in zone.rows { flooded_in.get(row) is some(some(_)) }
+    })
+    and are_in_order(terrain, zones)
+    and are_apart(zones)
+}
+
+// A flooded point leads to a peak at the level of any spot that's still to come.
+proof fn flooded_reaches_peak(
+  terrain: Terrain,
+  spots: [Spot],
+  turn: Size,
+  flooded_in: [Size?],
+  zones: [Zone],
+  row: Size,
+) {
+  require is_ranking(terrain, spots), turn < spots.size
+  require is_swept(terrain, spots, turn, flooded_in, zones)
+  require row < flooded_in.size, flooded_in[row] is not none
+  claim reaches_peak(terrain, spots[turn].level, row, zones)
+
+  if flooded_in[row] is some(earlier) {
+    prove ranks_ahead(terrain, spots[earlier], spots[turn])
+    prove every zone in zones {
+      if are_joined(terrain, spots[earlier].level, row, zone.peak.row) {
+        are_joined(terrain, spots[turn].level, row, zone.peak.row)
+      }
+    } by {
+      from_lower(terrain, spots[earlier].level, spots[turn].level, row, zone.peak.row)
+    }
+  }
+}
+
+proof fn after_skip(
+  terrain: Terrain,
+  spots: [Spot],
+  turn: Size,
+  flooded_in: [Size?],
+  zones: [Zone],
+) {
+  require is_ranking(terrain, spots), turn < spots.size
+  require is_swept(terrain, spots, turn, flooded_in, zones)
+  require flooded_in.get(spots[turn].row) is some(some(_))
+  claim is_swept(terrain, spots, turn + 1, flooded_in, zones)
+
+  flooded_reaches_peak(terrain, spots, turn, flooded_in, zones, spots[turn].row)
+  prove zones.any(zone => stands_for(terrain, zone.peak, spots[turn]))
+}
+
+proof fn through(terrain: Terrain, top: Severity, from: Size, middle: Size, zones: [Zone]) {
+  require are_joined(terrain, top, from, middle), reaches_peak(terrain, top, middle, zones)
+  claim reaches_peak(terrain, top, from, zones)
+
+  prove every zone in zones {
+    if are_joined(terrain, top, middle, zone.peak.row) {
+      are_joined(terrain, top, from, zone.peak.row)
+    }
+  } by {
+    end_to_end(terrain, top, from, middle, zone.peak.row)
+  }
+}
+
+proof fn beside(terrain: Terrain, start: Spot, row: Size, other: Size, zones: [Zone]) {
+  require is_in_zone(terrain, start, row), are_neighbors(terrain.neighbors.model, row, other)
+  require reaches_peak(terrain, start.level, other, zones)
+  claim reaches_peak(terrain, start.level, start.row, zones)
+
+  if zones.first_where(zone => are_joined(terrain, start.level, other, zone.peak.row))
+      is some(zone) {
+    ends_are_high(terrain, start.level, other, zone.peak.row)
+    one_more_step(terrain, start.level, start.row, row, other)
+    through(terrain, start.level, start.row, other, zones)
+  }
+}
+
+proof fn after_meeting(
+  terrain: Terrain,
+  spots: [Spot],
+  turn: Size,
+  before: [Size?],
+  after: [Size?],
+  zones: [Zone],
+  rows: [Size],
+) {
+  require is_ranking(terrain, spots), turn < spots.size
+  require is_swept(terrain, spots, turn, before, zones)
+  require is_flood(terrain, spots[turn], turn, before, after, rows)
+  require meets_earlier(terrain, rows, before)
+  claim is_swept(terrain, spots, turn + 1, after, zones)
+
+  start = spots[turn]
+  prove every row in rows {
+    every other: Size {
+      if other < before.size
+          and before[other] is not none
+          and are_neighbors(terrain.neighbors.model, row, other) {
+        reaches_peak(terrain, start.level, start.row, zones)
+      }
+    }
+  } by {
+    flooded_reaches_peak(terrain, spots, turn, before, zones, other)
+    beside(terrain, start, row, other, zones)
+  }
+
+  prove reaches_peak(terrain, start.level, start.row, zones)
+  prove zones.any(zone => stands_for(terrain, zone.peak, start))
+  prove every row in rows { reaches_peak(terrain, start.level, row, zones) } by {
+    both_ways(terrain, start.level, start.row, row)
+    through(terrain, start.level, row, start.row, zones)
+  }
+}
+
+proof fn after_peak(
+  terrain: Terrain,
+  spots: [Spot],
+  turn: Size,
+  before: [Size?],
+  after: [Size?],
+  zones: [Zone],
+  zone: Zone,
+) {
+  require is_ranking(terrain, spots), turn < spots.size, identical(zone.peak, spots[turn])
+  require is_swept(terrain, spots, turn, before, zones)
+  require is_flood(terrain, zone.peak, turn, before, after, zone.rows)
+  require is_closed(terrain, zone.peak.level, zone.rows, zone.rows)
+  claim is_swept(terrain, spots, turn + 1, after, zones + [zone])
+
+  peak = zone.peak
+  prove every row: Size {
+    if is_in_zone(terrain, peak, row) { zone.rows.has(row) }
+  } by {
+    stays_inside(terrain, peak.level, zone.rows, peak.row, row)
+  }
+
+  prove every at in 0..spots.size {
+    if zone.rows.has(spots[at].row) { at >= turn and ranks_ahead(terrain, peak, spots[at]) }
+  }
+
+  prove is_peak_zone(terrain, zone)
+  prove stands_for(terrain, peak, peak)
+  prove every row in zone.rows { are_joined(terrain, peak.level, row, peak.row) } by {
+    both_ways(terrain, peak.level, peak.row, row)
+  }
+
+  prove identical((zones + [zone])[zones.size], zone)
+}
