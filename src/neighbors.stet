@@ -31,13 +31,7 @@ pub fn Neighbors.around(self, row: Size) -> List<Size> {
       has_corners(found, @model.solids[earlier].corners, @model, group)
     }
 
-    for slot, other in @model.solids[at].corners {
-      invariant every earlier in @solids_at[row][..done] {
-        has_corners(found, @model.solids[earlier].corners, @model, group)
-      }
-
-      invariant has_corners(found, @model.solids[at].corners[..slot], @model, group)
-
+    for other in @model.solids[at].corners {
       // A solid's corners only differ in this if the model's file was damaged.
       if @model.points[other].group == group { found.push(other) }
     }

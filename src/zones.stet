@@ -39,6 +39,7 @@ pub fn find(terrain: Terrain) -> List<Zone> {
   var zones = List<Zone>()
   var flooded_in = List.filled<Size?>(terrain.levels.size, none)
   for turn, spot in spots {
+    // Every flooded point leads to a peak that has been found, and every earlier spot is flooded.
     invariant is_swept(terrain, spots, turn, flooded_in, zones)
 
     if flooded_in[spot.row] is not none {
@@ -97,14 +98,13 @@ fn flood(
   var rows: List<Size> = [start.row], done: Size = 0, is_alone = true
   flooded_in[start.row] = turn
   while done < rows.size {
+    // The rows are a part of the zone, and the first `done` have had their neighbors added.
     invariant done <= rows.size and is_flood(terrain, start, turn, old flooded_in, flooded_in, rows)
     invariant if is_alone { is_closed(terrain, start.level, rows[..done], rows) }
-    invariant if not is_alone { meets_earlier(terrain, rows, old flooded_in) }
 
     from = rows[done]
     around = terrain.neighbors.around(from)
     for at, row in around {
-      invariant done < rows.size and rows[done] == from
       invariant is_flood(terrain, start, turn, old flooded_in, flooded_in, rows)
       invariant if is_alone { is_closed(terrain, start.level, rows[..done], rows) }
       invariant if not is_alone { meets_earlier(terrain, rows, old flooded_in) }

@@ -14,11 +14,6 @@ proof fn by_walk(terrain: Terrain, top: Severity, walk: Walk, from: Size, to: Si
   claim are_joined(terrain, top, from, to)
 }
 
-proof fn ends_are_high(terrain: Terrain, top: Severity, from: Size, to: Size) {
-  require are_joined(terrain, top, from, to)
-  claim is_high_enough(terrain, top, from), is_high_enough(terrain, top, to)
-}
-
 proof fn one_more_step(terrain: Terrain, top: Severity, from: Size, to: Size, next: Size) {
   require are_joined(terrain, top, from, to)
   require are_neighbors(terrain.neighbors.model, to, next), is_high_enough(terrain, top, next)
@@ -83,12 +78,6 @@ proof fn from_lower(terrain: Terrain, higher: Severity, lower: Severity, from: S
       drops.lower_allows_more(terrain.drop, higher, lower, level)
     }
   }
-
-  prove every walk: Walk {
-    if joins(terrain, higher, walk, from, to) { are_joined(terrain, lower, from, to) }
-  } by {
-    by_walk(terrain, lower, walk, from, to)
-  }
 }
 
 proof fn zone_is_sound(terrain: Terrain, zone: Zone) {
@@ -96,36 +85,6 @@ proof fn zone_is_sound(terrain: Terrain, zone: Zone) {
   claim is_sound(terrain, zone)
 
   begins_in_zone(terrain, zone.peak)
-  points = terrain.neighbors.model.points
-  prove every row in zone.rows {
-    is_high_enough(terrain, zone.peak.level, row)
-      and points.get(row)?.group == points.get(zone.peak.row)?.group
-  } by {
-    ends_are_high(terrain, zone.peak.level, zone.peak.row, row)
-    ends_are_alike(terrain, zone.peak.level, zone.peak.row, row)
-  }
-}
-
-proof fn ends_are_alike(terrain: Terrain, top: Severity, from: Size, to: Size) {
-  require are_joined(terrain, top, from, to)
-
-  spec points = terrain.neighbors.model.points
-  claim points.get(from)?.group == points.get(to)?.group
-
-  prove every walk: Walk {
-    if joins(terrain, top, walk, from, to) { points.get(from)?.group == points.get(to)?.group }
-  } by {
-    walk_is_alike(terrain, top, walk, from, to, walk.rows.size - 1)
-  }
-}
-
-proof fn walk_is_alike(terrain: Terrain, top: Severity, walk: Walk, from: Size, to: Size, at: Int) {
-  require joins(terrain, top, walk, from, to), 0 <= at < walk.rows.size
-
-  spec points = terrain.neighbors.model.points
-  claim points.get(from)?.group == points.get(walk.rows[at])?.group
-
-  if at > 0 { walk_is_alike(terrain, top, walk, from, to, at - 1) }
 }
 
 // Every neighbor of `done` that's high enough is among `rows`.
@@ -143,30 +102,6 @@ spec fn is_closed(terrain: Terrain, top: Severity, done: [Size], rows: [Size]) -
 proof fn stays_inside(terrain: Terrain, top: Severity, rows: [Size], from: Size, to: Size) {
   require is_closed(terrain, top, rows, rows), rows.has(from), are_joined(terrain, top, from, to)
   claim rows.has(to)
-
-  prove every walk: Walk {
-    if joins(terrain, top, walk, from, to) { rows.has(to) }
-  } by {
-    walk_stays_inside(terrain, top, rows, walk, from, to, walk.rows.size - 1)
-  }
-}
-
-proof fn walk_stays_inside(
-  terrain: Terrain,
-  top: Severity,
-  rows: [Size],
-  walk: Walk,
-  from: Size,
-  to: Size,
-  at: Int,
-) {
-  require is_closed(terrain, top, rows, rows), rows.has(from), joins(terrain, top, walk, from, to)
-  require 0 <= at < walk.rows.size
-  claim rows.has(walk.rows[at])
-
-  if at > 0 {
-    walk_stays_inside(terrain, top, rows, walk, from, to, at - 1)
-  }
 }
 
 // The rows were dry and are in the start's zone. They're now marked, and nothing else has changed.
@@ -258,7 +193,6 @@ proof fn flooded_reaches_peak(
   claim reaches_peak(terrain, spots[turn].level, row, zones)
 
   if flooded_in[row] is some(earlier) {
-    prove ranks_ahead(terrain, spots[earlier], spots[turn])
     prove every zone in zones {
       if are_joined(terrain, spots[earlier].level, row, zone.peak.row) {
         are_joined(terrain, spots[turn].level, row, zone.peak.row)
@@ -282,7 +216,6 @@ proof fn after_skip(
   claim is_swept(terrain, spots, turn + 1, flooded_in, zones)
 
   flooded_reaches_peak(terrain, spots, turn, flooded_in, zones, spots[turn].row)
-  prove zones.any(zone => stands_for(terrain, zone.peak, spots[turn]))
 }
 
 proof fn through(terrain: Terrain, top: Severity, from: Size, middle: Size, zones: [Zone]) {
@@ -295,19 +228,6 @@ proof fn through(terrain: Terrain, top: Severity, from: Size, middle: Size, zone
     }
   } by {
     end_to_end(terrain, top, from, middle, zone.peak.row)
-  }
-}
-
-proof fn beside(terrain: Terrain, start: Spot, row: Size, other: Size, zones: [Zone]) {
-  require is_in_zone(terrain, start, row), are_neighbors(terrain.neighbors.model, row, other)
-  require reaches_peak(terrain, start.level, other, zones)
-  claim reaches_peak(terrain, start.level, start.row, zones)
-
-  if zones.first_where(zone => are_joined(terrain, start.level, other, zone.peak.row))
-      is some(zone) {
-    ends_are_high(terrain, start.level, other, zone.peak.row)
-    one_more_step(terrain, start.level, start.row, row, other)
-    through(terrain, start.level, start.row, other, zones)
   }
 }
 
@@ -337,11 +257,8 @@ proof fn after_meeting(
     }
   } by {
     flooded_reaches_peak(terrain, spots, turn, before, zones, other)
-    beside(terrain, start, row, other, zones)
   }
 
-  prove reaches_peak(terrain, start.level, start.row, zones)
-  prove zones.any(zone => stands_for(terrain, zone.peak, start))
   prove every row in rows { reaches_peak(terrain, start.level, row, zones) } by {
     both_ways(terrain, start.level, start.row, row)
     through(terrain, start.level, row, start.row, zones)
@@ -374,11 +291,7 @@ proof fn after_peak(
     if zone.rows.has(spots[at].row) { at >= turn and ranks_ahead(terrain, peak, spots[at]) }
   }
 
-  prove is_peak_zone(terrain, zone)
-  prove stands_for(terrain, peak, peak)
   prove every row in zone.rows { are_joined(terrain, peak.level, row, peak.row) } by {
     both_ways(terrain, peak.level, peak.row, row)
   }
-
-  prove identical((zones + [zone])[zones.size], zone)
 }
