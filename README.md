@@ -1,13 +1,15 @@
 # gearcut
 Cuts one region, such as a gear tooth, out of a large stress analysis. It combines load cases with
 your factors, averages them at the nodes within each part and material, saves a compact model with
-its outer faces, and lists the most highly stressed places. FORMAT.md describes the file it reads.
+its outer faces, and lists the most highly stressed places. From that model, it can then list each
+separate peak once. FORMAT.md describes the file it reads.
 
 Build it with `stet build -o gearcut`, and try it on a made-up gear:
 
     ./gearcut sample -o gear.gsr
     ./gearcut info gear.gsr
     ./gearcut extract gear.gsr -o tooth.gsm --part 2 --angle -7.5:7.5 --case 1=1.5 --case 2=1 --top 3
+    ./gearcut peaks tooth.gsm --by compression --drop 50
     ./gearcut show tooth.gsm points > points.csv
 
 `info` lists the parts, materials and load cases. `extract` prints:
@@ -19,6 +21,14 @@ Build it with `stet build -o gearcut`, and try it on a made-up gear:
        1    646.136  100231     2         3  42.9079  -2.81233       20
        2    628.194  100230     2         3  42.9079  -2.81233  16.6667
        3     610.96  100595     2         3  42.9079   2.81233       20
+
+The first two of those are the same place. `peaks` lists each place once:
+
+    Peaks: 2
+
+    Rank  Compression    Node  Part  Material        x         y   z  Zone  Notes
+       1       721.79  100231     2         3  42.9079  -2.81233  20    59      -
+       2      63.8441  100217     2         2  38.9165  -2.55072  20    47    cut
 
 ## Choosing a region
 An element is kept if it meets every option that you give. It's judged by its center, and a range
@@ -47,13 +57,35 @@ with its own stress. `show MODEL TABLE` prints one of four tables as CSV.
 If an element has no result in one of your load cases, its points have no value. They print as `NaN`
 and aren't ranked, and the report says which results are missing.
 
-The exit code is 0 for success, 1 for a failure, 2 for a wrong command line, and 3 if the model was
-saved but some of its points have no value.
+The exit code is 0 for success, 1 for a failure, 2 for a wrong command line, and 3 if `extract`
+saved a model, or `peaks` read one, in which some points have no value.
+
+## Peaks
+`peaks MODEL` reads a saved model, and writes no file.
+
+| Option | Sets | Default |
+|-|-|-|
+| `--by MEASURE` | `mises`, `tension` (the largest principal stress), `compression` (minus the smallest) or `shear` (half their difference) | `mises` |
+| `--drop PERCENT` | How far below a point its zone reaches, from 0 to 100 | 10 |
+| `--top N` | How many peaks to list | 10 |
+
+Two points are neighbors if they're corners of one element. A point's *zone* is all that can be
+reached from it, neighbor by neighbor, through points that have a value no more than PERCENT below
+its own. So a zone stays within one part and material. A *peak* has a measure above 0, and ranks
+first in its own zone. A ridge, a plateau or a ripple gives one peak, and two spots are separate
+only if the stress dips between them.
+
+`Zone` is the number of points in the zone, and a tiny one warns of a coarse mesh. `Notes` has `cut`
+if the zone has a node on a cut face, beyond which the stress may climb, and `missing` if it's next
+to a point with no value. If any point of the model has no value, the report ends with a warning.
 
 ## Size
 The node table is held in memory, the elements are streamed, and only the results near the region
 are read. From a 1.5 GB file with 10 million elements, one tooth took 2 seconds and 340 MB of
 memory. Keeping the whole model took 26 seconds and 8 GB.
+
+`peaks` holds the model in memory. With 1.3 million elements it took about a second and 500 MB, at
+any drop. A million elements in shuffled order took 4 to 6 seconds.
 
 ## What's proved, and what's tested
 Proved, for every input:
@@ -69,10 +101,14 @@ Proved, for every input:
 | The hot spots are points of the model, in order, with ties by node, part and material. None is listed twice, there are as many as were asked for or as have a value, and no point with a value that's left off is worse than one that's listed | The von Mises formula is only tested |
 | An element has no stress exactly if it's recorded as missing in some load case. Each case is then blamed for just those recorded under it that meet a point without a value | Recording it under the right case is only tested |
 | `extract` saves only after it has read the result file without a failure, and has then checked that the output isn't that result file or any other. The bytes spell the model that it built from the elements that it read. Unless it fails, it has saved them, and its exit code is 3 if a point has no value, and otherwise 0 | Recognizing another result file is only tested. One that takes the name during the save itself is replaced |
+| `peaks` counts just the points that are peaks by the definition above, and lists the first N in order, with ties by node, part and material. Each has exactly its own zone | The measures' formulas, their accuracy and when they count as 0 are only tested. So is whether one value is within PERCENT of another |
+| No hot place is hidden: unless N is 0, every point with a measure above 0 has a listed peak at least as high in its zone, or is no higher than the last one listed. No two peaks' zones share a point | The same |
+| A zone has only points that have a value, and that are of its peak's part and material. It's noted as `cut` exactly if one of its nodes is on a cut face, and as `missing` exactly if one of its points has a neighbor with no value | Printing the notes is only tested |
+| `peaks` searches the model that it read, with the options that it was given. Unless it fails, its exit code is 3 if a point has no value, and otherwise 0 | Decoding the model, and printing the warning, are only tested |
 | No command but `extract` and `sample` writes a file, and `sample` only saves by a rename that refuses a name that's taken | On a disk with neither such a rename nor hard links, the library looks and then renames |
 
 The arithmetic in these proofs is that of 64-bit floats, with their rounding. The proofs about the
-model, the hot spots and the gaps don't rule out a panic.
+model, the hot spots, the peaks and the gaps don't rule out a panic.
 
 Only tested, by examples and against a separate plain model: the jobs that the table names, reading
 the file and the command line, and all that's printed. Simulated crashes and disk failures test that
