@@ -69,6 +69,8 @@ for name in huge.gsr huge.zeros; do
   expect_text err "can't use the result file"
   expect_exit 1 "$PROGRAM" show "$name" points
   expect_text err "isn't a model"
+  expect_exit 1 "$PROGRAM" peaks "$name"
+  expect_text err "isn't a model"
 done
 expect_exit 1 "$PROGRAM" extract gear.gsr -o huge.gsr --case 1=1
 expect_text err "would overwrite a result file"
@@ -78,6 +80,8 @@ rm huge.gsr huge.zeros
 expect_exit 0 "$PROGRAM" extract gear.gsr -o cut.gsm --case 1=1
 cat cut.gsm | expect_exit 0 "$PROGRAM" show /dev/stdin loads
 expect_text out "tooth load"
+cat cut.gsm | expect_exit 0 "$PROGRAM" peaks /dev/stdin
+expect_text out "Peaks: "
 
 expect_exit 0 "$PROGRAM" --help
 expect_text out usage
