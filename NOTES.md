@@ -1,7 +1,10 @@
 # Notes
 
 ## Open questions
-None.
+- What should `--allow` say of a material that has points with no value, and no known point above
+  its allowed stress? The ticket's "`PASS` otherwise" would pass it as if those points were
+  unstressed, against rule 3. So its verdict is a third word, `INCOMPLETE`, and the exit code is 3
+  unless another material fails. Is that the word that your scripts should see?
 
 ## Rules that must always hold
 1. Load cases are combined, and nodes averaged, component by component. Severity comes last.
@@ -15,6 +18,10 @@ None.
    listed peak at least as high in its zone, or is no higher than the last peak listed.
 9. `peaks` lists no place twice: two peaks' zones never share a point.
 10. A point with no value is never a peak or part of a zone, and I'm always told of it.
+11. A material that's named by `--allow`, and has a point above its allowed stress, always fails,
+    whatever `--top` and `--drop` are, and even if other points have no value.
+12. A material passes only if every one of its points has a value, and none is above what's allowed.
+13. Without `--allow`, nothing is judged. With it, the peaks and their table are the same.
 
 ## Other rules
 - Elements just outside the region count toward a node's value, if they have the same part and
@@ -57,3 +64,8 @@ None.
   as `missing` only for a neighbor of its own part and material.
 - `peaks` refuses a model with a NaN or an infinity in a stress as damaged, since `extract` never
   saves one. It does the same if a measure is too large for a float.
+- `--allow` has no tolerance. A stress that's exactly the allowed one passes, and one that's above
+  it in the last digit fails, though the two may print alike.
+- `--allow` judges just the model's points, so a material that's only outside the region is one that
+  the model doesn't have. If several are unknown, the first that was given is named.
+- If a material fails and some points have no value, standard error says both.
