@@ -1,0 +1,59 @@
+// Checks each material's highest stress against what the designer allows it.
+import ./model { Point }
+import ./ranking { Severity }
+
+pub type Allowed = F64 where it.is_finite() and it > 0.0
+pub data Allowable { material: u32, stress: Allowed }
+
+pub table Verdict | word: Str {
+  passed          | "PASS"
+  failed          | "FAIL"
+  incomplete      | "INCOMPLETE"
+}
+
+// `highest` is of the material's points that have a value, and is none if none of them has.
+pub data Judgment { allowable: Allowable, highest: Severity?, verdict: Verdict }
+
+// The model has no point of this material.
+pub data UnknownMaterial { material: u32 }
+
+// What one material's points come to.
+data Survey { highest: Severity? = none, has_missing: Bool = false }
+
+// `levels` has the measure at each point, or none if the point has no value.
+pub fn judge(points: [Point], levels: [Severity?], allowables: [Allowable]) -> List<Judgment> {
+  require levels.size == points.size
+
+  if allowables.is_empty() { return [] }
+
+  surveys = survey_materials(points, levels)
+  allowables.map(allowable => {
+    material = allowable.material
+    survey = surveys.get(material) else fail UnknownMaterial { material }
+    Judgment { allowable, highest: survey.highest, verdict: survey.verdict(allowable.stress) }
+  })
+}
+
+fn survey_materials(points: [Point], levels: [Severity?]) -> Map<u32, Survey> {
+  require levels.size == points.size
+
+  var surveys = Map<u32, Survey>()
+  for row, point in points {
+    surveys.get_or_insert(point.group.material, Survey {}).add(levels[row])
+  }
+
+  surveys
+}
+
+fn Survey.add(edit self, level: Severity?) {
+  match level {
+    some(known) => @highest = max(@highest else known, known)
+    none => @has_missing = true
+  }
+}
+
+// A point with no value could be at any stress. It can't undo a failure, but it rules out a pass.
+fn Survey.verdict(self, allowed: Allowed) -> Verdict {
+  if @highest is some(highest) and highest > allowed { return :failed }
+  if @has_missing { :incomplete } else { :passed }
+}
