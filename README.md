@@ -58,7 +58,8 @@ If an element has no result in one of your load cases, its points have no value.
 and aren't ranked, and the report says which results are missing.
 
 The exit code is 0 for success, 1 for a failure, 2 for a wrong command line, and 3 if `extract`
-saved a model, or `peaks` read one, in which some points have no value.
+saved a model, or `peaks` read one, in which some points have no value. It's 4 if `peaks` finds a
+material above its allowed stress, whether or not values are missing.
 
 ## Peaks
 `peaks MODEL` reads a saved model, and writes no file.
@@ -68,6 +69,7 @@ saved a model, or `peaks` read one, in which some points have no value.
 | `--by MEASURE` | `mises`, `tension` (the largest principal stress), `compression` (minus the smallest) or `shear` (half their difference) | `mises` |
 | `--drop PERCENT` | How far below a point its zone reaches, from 0 to 100 | 10 |
 | `--top N` | How many peaks to list | 10 |
+| `--allow MATERIAL=STRESS` | A material's allowable stress, above 0. Repeat it for each material to judge | None is judged |
 
 Two points are neighbors if they're corners of one element. A point's *zone* is all that can be
 reached from it, neighbor by neighbor, through points that have a value no more than PERCENT below
@@ -78,6 +80,23 @@ only if the stress dips between them.
 `Zone` is the number of points in the zone, and a tiny one warns of a coarse mesh. `Notes` has `cut`
 if the zone has a node on a cut face, beyond which the stress may climb, and `missing` if it's next
 to a point with no value. If any point of the model has no value, the report ends with a warning.
+
+## Allowable stresses
+`--allow` checks every point of a material, in any part, by the measure that `--by` chooses. So
+`--top` and `--drop` make no difference to it. After the peaks, each material that you name gets a
+line, in your order. `./gearcut peaks tooth.gsm --by tension --allow 3=700 --allow 2=30` ends with:
+
+    Material 3: highest 691.992, allowed 700, PASS
+    Material 2: highest 33.539, allowed 30, FAIL
+
+| Verdict | Means | Exit code |
+|-|-|-|
+| `FAIL` | `highest` is above the allowed stress, before either is rounded | 4 |
+| `INCOMPLETE` | It isn't, but some of the material's points have no value, and they could be | 3, unless another material fails |
+| `PASS` | Every point of the material has a value, and none is above the allowed stress | 0, unless another material fails or has points with no value |
+
+`highest` is the largest measure among the material's points that have a value, or `NaN` if none
+has. A material that the model doesn't have is refused, with exit code 1 and no report.
 
 ## Size
 The node table is held in memory, the elements are streamed, and only the results near the region

@@ -3,7 +3,25 @@ import ./model { Point }
 import ./ranking { Severity }
 
 pub type Allowed = F64 where it.is_finite() and it > 0.0
+
+// A material's limit, written as 3=700.
 pub data Allowable { material: u32, stress: Allowed }
+
+pub Allowable is Shown {
+  fn text(self) -> Text { "{@material}={@stress}" }
+}
+
+pub Allowable is FromText {
+  misfit = "must be MATERIAL=STRESS, with a stress above 0, as in 3=700"
+
+  fn read(text: Str) -> Allowable? {
+    (number, stress) = text.cut('=')
+    Allowable {
+      material: try u32.of(try number.to_u64()),
+      stress: try Allowed.of(try (try stress).to_float()),
+    }
+  }
+}
 
 pub table Verdict | word: Str {
   passed          | "PASS"

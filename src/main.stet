@@ -4,6 +4,7 @@ import file_changes { SaveBatch, SaveOptions }
 import file_details
 import io
 import system
+import ./allowables { Allowable, UnknownMaterial }
 import ./drops { Drop, Percent }
 import ./extraction { Extraction, Factored, Mismatch }
 import ./info
@@ -51,7 +52,11 @@ data PeakOptions {
   measure: Measure = :mises,  // the stress to rank by
   drop: Percent = 10.0,       // how far below its peak a zone reaches, from 0 to 100
   top: Size = 10,             // how many peaks to list
+  limits: Allowables,         // judge this material, and exit with 4 if it's above this stress
 }
+
+type Allowables = List<Allowable>
+  where Set.of(it.map(allowable => allowable.material)).size == it.size, "names a material twice"
 
 data Sample {
   out: cli.File,              // where to save the result file
@@ -59,8 +64,13 @@ data Sample {
 }
 
 Command is cli.Cli
-PeakOptions is cli.Cli { measure as "--by MEASURE", drop as "--drop PERCENT" }
 Sample is cli.Cli { out as "-o --out RESULTS" }
+
+PeakOptions is cli.Cli {
+  measure as "--by MEASURE"
+  drop as "--drop PERCENT"
+  limits as "--allow MATERIAL=STRESS"
+}
 
 Extract is cli.Cli {
   out as "-o --out MODEL"
@@ -80,6 +90,7 @@ claim never uses files except [files.read, extract, save_sample]
 
 const exit_failed = 1
 const exit_incomplete = 3
+const exit_overstressed = 4
 
 table Refusal    | message: Str {
   out_is_input   | "--out would overwrite the result file"
@@ -211,13 +222,21 @@ fn list_peaks(path: Path, options: PeakOptions) -> u8 {
   model = read_model(path)
   terrain =
     peaks.terrain_of(model, options.measure, Drop(options.drop)) else fail Refusal.not_a_model
+  judged = allowables.judge(model.points, terrain.levels, options.limits)
   found = peaks.find(terrain, options.top)
-  io.write_stdout(report.describe_peaks(model, options.measure, found))
+  io.write_stdout(report.describe_peaks(model, options.measure, found, judged))
+
+  // If both happen, both are told, and the failure sets the exit code.
+  var code: u8 = 0
   if model.unknown_count() > 0 {
-    return io.report(exit_incomplete, "gearcut: some results are missing")
+    code = io.report(exit_incomplete, "gearcut: some results are missing")
   }
 
-  0
+  if judged.any(judgment => judgment.verdict == :failed) {
+    code = io.report(exit_overstressed, "gearcut: a stress is above what's allowed")
+  }
+
+  code
 }
 
 // A file that's already there may be a real analysis, so it's left alone.
@@ -261,6 +280,7 @@ fn main() -> u8 {
       Damage(damage) => "can't use the result file: {damage.message()}"
       Mismatch(mismatch) => mismatch.message()
       Overflow(overflow) => "the factors make the stress at node {u32(overflow.node)} too large"
+      UnknownMaterial(unknown) => "the model has no material {unknown.material}"
       Refusal(refusal) => refusal.message
       io.Error(error) => "{error}"
     }

@@ -624,3 +624,132 @@ test "peaks refuses a model with a stress that isn't a number" with scenarios {
       == failure("that file isn't a model that extract saved, or it's damaged")
   })
 }
+
+const above_allowed = "gearcut: a stress is above what's allowed\n"
+
+test "peaks judges the sample tooth's materials, whatever it lists" with scenarios {
+  with_table = """
+    Peaks: 2
+
+    Rank  Tension    Node  Part  Material        x        y   z  Zone  Notes
+       1  691.992  100595     2         3  42.9079  2.81233  20     3      -
+
+    Material 3: highest 691.992, allowed 700, PASS
+    Material 2: highest 33.539, allowed 30, FAIL
+
+    """
+  without_table = """
+    Peaks: 2
+
+    Material 2: highest 33.539, allowed 40.5, PASS
+    Material 3: highest 691.992, allowed 691.992, FAIL
+
+    """
+  tooth = "--part 2 --angle -7.5:7.5 --case 1=1.5 --case 2=1"
+  by_tension = "peaks tooth.gsm --by tension"
+  with_bar(() => {
+    expect run_command("sample -o gear.gsr") == CommandResult {}
+    expect run_command("extract gear.gsr -o tooth.gsm {tooth}").exit_code == 0
+    expect run_command("{by_tension} --top 1 --allow 3=700 --allow 2=30")
+      == CommandResult { exit_code: 4, stdout: with_table, stderr: above_allowed }
+    expect run_command("{by_tension} --drop 100 --top 0 --allow 2=40.5 --allow 3=691.992")
+      == CommandResult { exit_code: 4, stdout: without_table, stderr: above_allowed }
+
+    // The result file has material 1, but the tooth doesn't.
+    expect run_command("peaks tooth.gsm --allow 3=700 --allow 1=200")
+      == failure("the model has no material 1")
+  })
+}
+
+test "a material passes at exactly its allowed stress, or with no stress at all" with scenarios {
+  groups = [steel_gear, steel_shaft, mesh.Group { part: 2, material: 2 }]
+  elements = List.filled_by(3, at => Element {
+    number: ElementNumber(u32(at + 1)),
+    group: groups[at],
+    corners: cross_section(at) + cross_section(at + 1),
+  })
+
+  stdout = """
+    Peaks: 2
+
+    Rank  Von Mises  Node  Part  Material   x  y  z  Zone  Notes
+       1        160    21     2         1  33  0  0     8      -
+       2        128    11     1         1  32  0  0     8      -
+
+    Material 2: highest 0, allowed 0.5, PASS
+    Material 1: highest 160, allowed 160, PASS
+
+    """
+  with_bar(() => {
+    write_file("bar.gsr", file_of(elements, [
+      Case { number: 1, name: "pull", results: [tension(128.0), tension(160.0), tension(0.0)] },
+    ]))
+    expect extract_bar("--case 1=1 --top 0").stdout
+      == "Region: 3 elements, 24 points, 14 outer faces (0 cut)\nLoads: 1 * case 1 (pull)\n"
+    expect run_command("peaks cut.gsm --allow 2=0.5 --allow 1=160") == CommandResult { stdout }
+    expect run_command("peaks cut.gsm --by compression --allow 1=1234567.8").stdout
+      == "Peaks: 0\n\nMaterial 1: highest 0, allowed 1.23457e+06, PASS\n"
+  })
+}
+
+fn with_failure(outcome: CommandResult) -> CommandResult {
+  CommandResult { ..outcome, exit_code: 4, stderr: outcome.stderr + above_allowed }
+}
+
+test "a material with missing values can fail but not pass, and the warning stays" with scenarios {
+  command = "peaks cut.gsm --top 0"
+  undecided = "Material 1: highest 200, allowed 250, INCOMPLETE"
+  with_bar(() => {
+    write_file("bar.gsr", pulled_bar())
+    expect extract_bar("--case 1=1 --x 32:40").exit_code == 3
+    expect run_command("{command} --allow 1=250") == incomplete("Peaks: 4\n\n{undecided}")
+    expect run_command("{command} --allow 1=150")
+      == with_failure(incomplete("Peaks: 4\n\nMaterial 1: highest 200, allowed 150, FAIL"))
+
+    // Material 2 has all of its values.
+    expect run_command("{command} --allow 2=100")
+      == incomplete("Peaks: 4\n\nMaterial 2: highest 96, allowed 100, PASS")
+    expect run_command("{command} --allow 2=90 --allow 1=250") == with_failure(
+      incomplete("Peaks: 4\n\nMaterial 2: highest 96, allowed 90, FAIL\n{undecided}")
+    )
+  })
+}
+
+test "a material with no values has no highest stress" with scenarios {
+  with_bar(() => {
+    write_file("bar.gsr", pulled_bar())
+    expect extract_bar("--case 1=1 --x 38:39").exit_code == 3
+    outcome = run_command("peaks cut.gsm --allow 1=250")
+    expect outcome.exit_code == 3
+    expect outcome.stdout.lines()[..3]
+      == ["Peaks: 0", "", "Material 1: highest NaN, allowed 250, INCOMPLETE"]
+  })
+}
+
+test "a wrong allowable exits with 2, and prints no report" with scenarios {
+  value = each(
+    "1",
+    "1=",
+    "=5",
+    "steel=5",
+    "1.0=5",
+    "4294967297=5",
+    "1=5=6",
+    "1=5MPa",
+    "1=0",
+    "1=-0",
+    "1=-5",
+    "1=1e-999",
+    "1=1e999",
+    "1=inf",
+    "1=nan",
+    "1=700 --allow 1=800",
+    "1=700 --allow 2=5 --allow 01=700",
+  )
+  with_bar(() => {
+    expect extract_bar("--case 10=1").exit_code == 0
+    outcome = run_command("peaks cut.gsm --allow {value}")
+    expect outcome.exit_code == 2 and outcome.stdout.is_empty()
+    expect outcome.stderr.starts_with("gearcut: --allow")
+  })
+}

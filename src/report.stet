@@ -1,6 +1,7 @@
 // What the extract and peaks commands print.
 import printf
 import unicode
+import ./allowables { Judgment }
 import ./extraction { Gap }
 import ./measures { Measure }
 import ./model { Model, Point, Term }
@@ -16,9 +17,10 @@ pub fn describe(model: Model, spots: [HotSpot], gaps: [Gap]) -> Text {
   sections.join("\n")
 }
 
-pub fn describe_peaks(model: Model, measure: Measure, found: Peaks) -> Text {
+pub fn describe_peaks(model: Model, measure: Measure, found: Peaks, judged: [Judgment]) -> Text {
   var sections: List<Text> = ["Peaks: {found.count.with_commas()}\n"]
   if not found.listed.is_empty() { sections.push(peak_table(model, measure, found.listed)) }
+  if not judged.is_empty() { sections.push(judged.map(judgment_text).join("")) }
 
   // A saved model doesn't say which elements had no result.
   if model.unknown_count() > 0 { sections.push(warning(model, [])) }
@@ -62,6 +64,13 @@ table notes(is_cut: Bool, is_beside_missing: Bool) -> Str {
   true  | false => "cut"
   false | true  => "missing"
   false | false => "-"
+}
+
+fn judgment_text(judgment: Judgment) -> Text {
+  material = judgment.allowable.material
+  highest = judgment.highest.map(level => rounded(level)) else "NaN"
+  allowed = rounded(judgment.allowable.stress)
+  "Material {material}: highest {highest}, allowed {allowed}, {judgment.verdict.word}\n"
 }
 
 fn place_headings(measure: Measure) -> List<Text> {
