@@ -78,6 +78,10 @@ MEASURES = {
 }
 
 
+def level_of(formula, stress):
+    return formula(stress) if formula(stress) >= 1e-6 * max(map(abs, stress)) else 0
+
+
 def make_analysis(rng, width, start=0):
     solids = []
     for origin in itertools.product(range(-start, -start - 2 * width, -2), repeat=3):
@@ -184,6 +188,7 @@ def check(nodes, elements, cases, factors, options, is_inside):
     # Finding every point's zone on its own would take too long in the largest regions.
     if len(places) < 1000:
         check_peaks(nodes, inside, {place: everywhere[place] for place in known}, extracted)
+    check_allowables({place: everywhere[place] for place in places})
 
 
 def check_peaks(nodes, inside, stresses, extracted):
@@ -197,10 +202,7 @@ def check_peaks(nodes, inside, stresses, extracted):
     warning = [line for line in extracted.stdout.splitlines() if line.startswith(("INCOMPLETE", "They"))]
 
     for (name, formula), drop in itertools.product(MEASURES.items(), [0, 12.5, 45, 100]):
-        levels = {
-            place: formula(stress) if formula(stress) >= 1e-6 * max(map(abs, stress)) else 0
-            for place, stress in stresses.items()
-        }
+        levels = {place: level_of(formula, stress) for place, stress in stresses.items()}
         rank = lambda place: (-levels[place], place)
         zones = {place: zone_of(place, levels, neighbors, drop) for place in levels if levels[place] > 0}
         peaks = sorted((place for place in zones if min(zones[place], key=rank) == place), key=rank)
@@ -227,6 +229,36 @@ def zone_of(start, levels, neighbors, drop):
         beyond = set().union(*(neighbors[place] for place in edge)) - zone
         edge = {p for p in beyond if p in levels and levels[start] - levels[p] <= levels[start] * (drop / 100)}
     return zone
+
+
+def check_allowables(stresses):
+    """Allows each material a little less or a little more than its highest stress."""
+    materials = sorted({material for _, _, material in stresses}, reverse=True)
+    lacking = {material for (_, _, material), stress in stresses.items() if stress is None}
+    for name, formula in MEASURES.items():
+        levels = defaultdict(list)
+        for (_, _, material), stress in stresses.items():
+            if stress is not None:
+                levels[material].append(level_of(formula, stress))
+        options = ["peaks", "out.gsm", f"--by={name}", "--top=1", "--drop=45"]
+        unjudged = run(*options)
+        listing, _, warning = unjudged.stdout.partition("\nINCOMPLETE")
+
+        for margins in itertools.product([1 - 1e-7, 1 + 1e-7], repeat=len(materials)):
+            limits, lines = [], ""
+            for material, margin in zip(materials, margins):
+                highest = max(levels[material], default=math.nan)
+                allowed = highest * margin if highest > 0 else 1
+                is_above = any(level > allowed for level in levels[material])
+                verdict = "FAIL" if is_above else "INCOMPLETE" if material in lacking else "PASS"
+                limits.append(f"--allow={material}={allowed!r}")
+                printed = f"{highest:.6g}".replace("nan", "NaN")
+                lines += f"Material {material}: highest {printed}, allowed {allowed:.6g}, {verdict}\n"
+
+            judged, fails = run(*options, *limits), "FAIL" in lines
+            assert judged.stdout == f"{listing}\n{lines}" + (warning and f"\nINCOMPLETE{warning}"), judged
+            assert judged.stderr == unjudged.stderr + "gearcut: a stress is above what's allowed\n" * fails, judged
+            assert judged.returncode == (4 if fails else 3 if lacking else 0), judged
 
 
 def check_warning(nodes, elements, cases, factors, places, unknown_count, report):
