@@ -123,11 +123,12 @@ Proved, for every input:
 | `peaks` counts just the points that are peaks by the definition above, and lists the first N in order, with ties by node, part and material. Each has exactly its own zone | The measures' formulas, their accuracy and when they count as 0 are only tested. So is whether one value is within PERCENT of another |
 | No hot place is hidden: unless N is 0, every point with a measure above 0 has a listed peak at least as high in its zone, or is no higher than the last one listed. No two peaks' zones share a point | The same |
 | A zone has only points that have a value, and that are of its peak's part and material. It's noted as `cut` exactly if one of its nodes is on a cut face, and as `missing` exactly if one of its points has a neighbor with no value | Printing the notes is only tested |
-| `peaks` searches the model that it read, with the options that it was given. Unless it fails, its exit code is 3 if a point has no value, and otherwise 0 | Decoding the model, and printing the warning, are only tested |
+| `peaks` searches the model that it read, with the options that it was given. Unless it stops with an error, its exit code is 4 if any point is above its material's allowed stress, whatever `--top` and `--drop` are. Otherwise it's 3 if a point has no value, and else 0 | Decoding the model, the measures' formulas, and printing the warning are only tested |
+| Each material of `--allow` is judged once, in the order given, and `highest` is the largest measure among its points that have a value. It fails exactly if one of its points is above the allowed stress, and passes exactly if all have a value and none is above it. If the model lacks one of the materials, no report is printed | Reading the option, the measures' formulas, and printing the lines and messages are only tested. So is that the output without `--allow` is unchanged |
 | No command but `extract` and `sample` writes a file, and `sample` only saves by a rename that refuses a name that's taken | On a disk with neither such a rename nor hard links, the library looks and then renames |
 
 The arithmetic in these proofs is that of 64-bit floats, with their rounding. The proofs about the
-model, the hot spots, the peaks and the gaps don't rule out a panic.
+model, the hot spots, the peaks, the verdicts and the gaps don't rule out a panic.
 
 Only tested, by examples and against a separate plain model: the jobs that the table names, reading
 the file and the command line, and all that's printed. Simulated crashes and disk failures test that

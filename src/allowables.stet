@@ -42,6 +42,43 @@ data Survey { highest: Severity? = none, has_missing: Bool = false }
 pub fn judge(points: [Point], levels: [Severity?], allowables: [Allowable]) -> List<Judgment> {
   require levels.size == points.size
 
+  claim fails == allowables.any(allowable => not has_material(points, allowable.material))
+  claim if fails UnknownMaterial { material } { not has_material(points, material) }
+
+  // There's one judgment for each allowable, in the order given.
+  claim if succeeds {
+    result.size == allowables.size
+      and every at, judgment in result { identical(judgment.allowable, allowables[at]) }
+  }
+
+  claim if succeeds {
+    every judgment in result {
+      is_highest(judgment.highest, points, levels, judgment.allowable.material)
+    }
+  }
+
+  // A material fails exactly if one of its points is above what's allowed.
+  claim if succeeds {
+    every judgment in result {
+      (judgment.verdict == :failed) == any row, point in points {
+        point.group.material == judgment.allowable.material
+          and levels[row] is some(level)
+          and level > judgment.allowable.stress
+      }
+    }
+  }
+
+  // It passes exactly if all of its points are known to be safe.
+  claim if succeeds {
+    every judgment in result {
+      (judgment.verdict == :passed) == every row, point in points {
+        if point.group.material == judgment.allowable.material {
+          levels[row] is some(level) and level <= judgment.allowable.stress
+        }
+      }
+    }
+  }
+
   if allowables.is_empty() { return [] }
 
   surveys = survey_materials(points, levels)
@@ -55,8 +92,12 @@ pub fn judge(points: [Point], levels: [Severity?], allowables: [Allowable]) -> L
 fn survey_materials(points: [Point], levels: [Severity?]) -> Map<u32, Survey> {
   require levels.size == points.size
 
+  claim are_surveys_of(result, points, levels)
+
   var surveys = Map<u32, Survey>()
   for row, point in points {
+    invariant are_surveys_of(surveys, points[..row], levels)
+
     surveys.get_or_insert(point.group.material, Survey {}).add(levels[row])
   }
 
@@ -74,4 +115,34 @@ fn Survey.add(edit self, level: Severity?) {
 fn Survey.verdict(self, allowed: Allowed) -> Verdict {
   if @highest is some(highest) and highest > allowed { return :failed }
   if @has_missing { :incomplete } else { :passed }
+}
+
+spec fn are_surveys_of(surveys: Map<u32, Survey>, points: [Point], levels: [Severity?]) -> Bool {
+  points.all(point => surveys.has(point.group.material)) and every material, survey in surveys {
+    has_material(points, material)
+      and is_highest(survey.highest, points, levels, material)
+      and survey.has_missing == any row, point in points {
+        point.group.material == material and levels.get(row) is some(none)
+      }
+  }
+}
+
+spec fn has_material(points: [Point], material: u32) -> Bool {
+  points.any(point => point.group.material == material)
+}
+
+spec fn is_highest(
+  highest: Severity?,
+  points: [Point],
+  levels: [Severity?],
+  material: u32,
+) -> Bool {
+  (every row, point in points {
+    if point.group.material == material and levels.get(row) is some(some(level)) {
+      highest is some(top) and level <= top
+    }
+  })
+    and (highest is none or any row, point in points {
+      point.group.material == material and levels.get(row) == some(highest)
+    })
 }

@@ -202,11 +202,32 @@ fn show(path: Path, wanted: Table) {
 }
 
 fn list_peaks(path: Path, options: PeakOptions) -> u8 {
-  // The exit code is 0 only if every point of the model has a value.
+  // A point above its material's allowed stress always gives 4, whatever else the options say.
+  // Otherwise the exit code is 0 only if every point of the model has a value.
   claim if succeeds {
     any read_model(_) returned model {
-      result == if model.points.any(point => point.stress is none) { 3 } else { 0 }
+      result
+        == if model.points.any(point => is_overstressed(point, options)) {
+          4
+        } else if model.points.any(point => point.stress is none) {
+          3
+        } else {
+          0
+        }
     }
+  }
+
+  // Every point of that model is judged, by the measure and the limits that the options give.
+  claim before allowables.judge(points, levels, limits) {
+    identical(limits, options.limits[..])
+      and peaks.are_levels_of(levels, points, options.measure)
+      and any read_model(_) returned model { identical(points, model.points[..]) }
+  }
+
+  // Nothing is printed unless the model has every material, and the report gets those judgments.
+  claim before io.write_stdout(_) { allowables.judge returned _ }
+  claim before report.describe_peaks(_, _, _, shown) {
+    any allowables.judge(_, _, _) returned judged { identical(shown, judged[..]) }
   }
 
   // The search is given that model, measured as the options ask.
@@ -237,6 +258,12 @@ fn list_peaks(path: Path, options: PeakOptions) -> u8 {
   }
 
   code
+}
+
+spec fn is_overstressed(point: compact.Point, options: PeakOptions) -> Bool {
+  point.stress is some(known)
+    and options.measure.severity(known) is some(level)
+    and options.limits.any(limit => limit.material == point.group.material and level > limit.stress)
 }
 
 // A file that's already there may be a real analysis, so it's left alone.
