@@ -107,35 +107,44 @@ memory. Keeping the whole model took 26 seconds and 8 GB.
 any drop. A million elements in shuffled order took 4 to 6 seconds.
 
 ## What's proved, and what's tested
-Proved, for every input:
+The rules in the two tables are proved for every input, in 64-bit floats with their rounding. The
+proofs are about the answers that are given, and don't rule out a crash or the refusal of a sound
+file. These jobs, which many of the rules rely on, are only tested:
 
-| Rule | Where the proof stops |
+- Reading the command line, finding the records in a result file, and reading a saved model.
+- Working out von Mises and the other measures, including when a tiny one counts as 0.
+- Printing the reports, verdicts, tables and messages.
+- Passing the exit code that a command chose on to your shell.
+
+| Proved of `extract` and `sample` | Where the proof stops |
 |-|-|
-| A result's record is read as missing exactly if it isn't marked as present, or has a NaN or an infinity in it | Finding the record, and the values that are taken from it, are only tested |
+| A result is read as missing exactly if it isn't marked as present, or has a NaN or an infinity in it | Reading its six values is only tested |
 | Each component of an element's stress is the sum of its results times their factors. The stress is missing exactly if one of the results is, even at a factor of 0 | Fetching the right results and factors, and keeping the sum with its element, are only tested |
-| Each point's stress is the mean, by component, of just the elements of its own part and material that meet at its node. It has no value exactly if one of them has none | It's about the elements that were read. Finding all of a region's neighbors is only tested |
+| Each point's stress is the mean, by component, of just the elements of its own part and material that meet at its node. It has no value exactly if one of them has none | This covers the elements that were read. That they include all of the region's neighbors is only tested |
 | The model has each selected element, with its original number and its nodes' numbers, and no others | Selecting them is only tested |
-| The model has one point for each node, part and material among those elements' corners, and no others. Each has the position of such a corner | That a node's number has only one position is checked as the file is read |
-| The model has one face for each side in the region whose nodes no other side there has, and no others. Each has its own element's points at that side's corners. It's a `cut` exactly if an element that was read, but left out, has a side with those nodes | The table of each shape's sides, and which way a face runs, are only tested |
-| The hot spots are points of the model, in order, with ties by node, part and material. None is listed twice, there are as many as were asked for or as have a value, and no point with a value that's left off is worse than one that's listed | The von Mises formula is only tested |
-| An element has no stress exactly if it's recorded as missing in some load case. Each case is then blamed for just those recorded under it that meet a point without a value | Recording it under the right case is only tested |
-| `extract` saves only after it has read the result file without a failure, and has then checked that the output isn't that result file or any other. The bytes spell the model that it built from the elements that it read. Unless it fails, it has saved them, and its exit code is 3 if a point has no value, and otherwise 0 | Recognizing another result file is only tested. One that takes the name during the save itself is replaced |
-| `peaks` counts just the points that are peaks by the definition above, and lists the first N in order, with ties by node, part and material. Each has exactly its own zone | The measures' formulas, their accuracy and when they count as 0 are only tested. So is whether one value is within PERCENT of another |
-| No hot place is hidden: unless N is 0, every point with a measure above 0 has a listed peak at least as high in its zone, or is no higher than the last one listed. No two peaks' zones share a point | The same |
-| A zone has only points that have a value, and that are of its peak's part and material. It's noted as `cut` exactly if one of its nodes is on a cut face, and as `missing` exactly if one of its points has a neighbor with no value | Printing the notes is only tested |
-| `peaks` searches the model that it read, with the options that it was given. Unless it stops with an error, its exit code is 4 if any point is above its material's allowed stress, whatever `--top` and `--drop` are. Otherwise it's 3 if a point has no value, and else 0 | Decoding the model, the measures' formulas, and printing the warning are only tested |
-| Each material of `--allow` is judged once, in the order given, and `highest` is the largest measure among its points that have a value. It fails exactly if one of its points is above the allowed stress, and passes exactly if all have a value and none is above it. If the model lacks one of the materials, no report is printed | Reading the option, the measures' formulas, and printing the lines and messages are only tested. So is that the output without `--allow` is unchanged |
-| No command but `extract` and `sample` writes a file, and `sample` only saves by a rename that refuses a name that's taken | On a disk with neither such a rename nor hard links, the library looks and then renames |
+| The model has one point for each node, part and material among those elements' corners, at that corner's position, and no others | That a node has only one position is checked as the file is read |
+| The model's faces are exactly the sides that no other element of the region shares, each with its own element's points. A face is a `cut` exactly if an element that was read, but left out, shares it | Which corners make each shape's sides, and which way a face runs, are only tested |
+| `extract` lists as many points as you asked for, or all that have a value if those are fewer. They're in order, with ties by node, part and material. None is listed twice, and none with a value that's left off is worse than one that's listed | |
+| Every element that has no stress is recorded as missing in some load case. Of the elements recorded for a case, the warning counts just those that leave a point without a value | Recording an element under the right case is only tested |
+| `extract` saves only after it has read the result file without a failure, and has then checked that the output isn't that result file or any other | Recognizing another result file is only tested. One that takes the name during the save itself is replaced |
+| Unless it stops with an error, `extract` has saved exactly the model that it built. It then chooses exit code 3 if a point has no value, and otherwise 0 | |
+| No command but `extract` and `sample` writes a file, and `sample` saves in a way that refuses a name that's taken | Some disks have neither hard links nor a rename that can refuse. There, a file that takes the name at the last moment is replaced |
 
-The arithmetic in these proofs is that of 64-bit floats, with their rounding. The proofs about the
-model, the hot spots, the peaks, the verdicts and the gaps don't rule out a panic.
+| Proved of `peaks` | Where the proof stops |
+|-|-|
+| It counts just the points that are peaks by the definition above, with your `--by` and `--drop`. It lists the first `--top` of them in order, with ties by node, part and material, and each has exactly its own zone | Whether one value is within PERCENT of another is only tested |
+| No hot place is hidden. Unless `--top` is 0, every point with a measure above 0 has a listed peak at least as high in its zone, or is no higher than the last one listed | |
+| No place is listed twice: two peaks' zones never share a point | |
+| A zone has only points that have a value, and that are of its peak's part and material. It's noted as `cut` exactly if one of its nodes is on a cut face, and as `missing` exactly if one of its points has a neighbor with no value | |
+| Each material of `--allow` is judged once, in your order, and `highest` is the largest measure among its points that have a value. If the model lacks one of the materials, no report is printed | That the output without `--allow` is unchanged is only tested |
+| A material fails exactly if one of its points is above the allowed stress. It passes exactly if all of them have a value and none is above it | Only the model's points are judged, so a `PASS` says nothing of the stress beyond a cut. At exactly the allowed stress, rounding in the measure can give either verdict |
+| Unless it stops with an error, `peaks` chooses exit code 4 if any point is above its material's allowed stress, whatever `--top` and `--drop` are. Otherwise it chooses 3 if a point has no value, and else 0 | |
 
-Only tested, by examples and against a separate plain model: the jobs that the table names, reading
-the file and the command line, and all that's printed. Simulated crashes and disk failures test that
-a model or a sample is saved whole or not at all. Other tests write a file before each file
-operation in turn. If that rewrites the result file, they expect a refusal, or else the whole answer
-for one version of it. If it takes a sample's name, or is a result file that takes the model's name
-during the reading, they expect it to be kept.
+The tests use examples, and compare the program with a separate, simple version of it. Simulated
+crashes and disk failures test that a model or a sample is saved whole or not at all. Other tests
+act as another program that writes a file at each step of a run. If it rewrites the result file, the
+run has to refuse, or give the whole answer for one version of that file. If it takes a sample's
+name, or puts a result file under the model's name during the reading, its file has to be kept.
 
 Checked as it runs: the result file's size, numbers, coordinates and corners, and that it doesn't
 change while it's read. A change is seen by the file's size, its modification time and its status
