@@ -661,6 +661,49 @@ test "peaks judges the sample tooth's materials, whatever it lists" with scenari
   })
 }
 
+fn cut_line(material: u32) -> Text {
+  "CUT: material {material} is highest on a cut face, and may be higher beyond it."
+}
+
+test "a material that doesn't fail is noted if it's highest on a cut face" with scenarios {
+  extracted = """
+    Region: 168 elements, 336 points, 220 outer faces (104 cut)
+    Loads: 1.5 * case 1 (tooth load) + 1 * case 2 (press fit)
+
+    """
+  both_pass = """
+    Peaks: 2
+
+    Material 3: highest 591.008, allowed 650, PASS
+    Material 2: highest 31.6814, allowed 40, PASS
+
+    CUT: material 3 is highest on a cut face, and may be higher beyond it.
+    CUT: material 2 is highest on a cut face, and may be higher beyond it.
+
+    """
+  one_fails = """
+    Peaks: 2
+
+    Rank  Tension    Node  Part  Material        x        y   z  Zone  Notes
+       1  591.008  100592     2         3  42.9079  2.81233  10     2    cut
+
+    Material 3: highest 591.008, allowed 500, FAIL
+    Material 2: highest 31.6814, allowed 40, PASS
+
+    {cut_line(2)}
+
+    """
+  half = "--part 2 --angle -7.5:7.5 --z 0:10 --case 1=1.5 --case 2=1 --top 0"
+  with_bar(() => {
+    expect run_command("sample -o gear.gsr") == CommandResult {}
+    expect run_command("extract gear.gsr -o half.gsm {half}") == CommandResult { stdout: extracted }
+    expect run_command("peaks half.gsm --by tension --top 0 --allow 3=650 --allow 2=40")
+      == CommandResult { stdout: both_pass }
+    expect run_command("peaks half.gsm --by tension --top 1 --allow 3=500 --allow 2=40")
+      == CommandResult { exit_code: 4, stdout: one_fails, stderr: above_allowed }
+  })
+}
+
 test "a material passes at exactly its allowed stress, or with no stress at all" with scenarios {
   groups = [steel_gear, steel_shaft, mesh.Group { part: 2, material: 2 }]
   elements = List.filled_by(3, at => Element {
