@@ -185,19 +185,20 @@ def check(nodes, elements, cases, factors, options, is_inside):
 
     check_warning(nodes, elements, cases, factors, places, len(places) - len(known), extracted.stdout)
 
+    on_cuts = {node for row in table("faces") if row["kind"] == "cut" for node in numbers(row["nodes"])}
+
     # Finding every point's zone on its own would take too long in the largest regions.
     if len(places) < 1000:
-        check_peaks(nodes, inside, {place: everywhere[place] for place in known}, extracted)
-    check_allowables({place: everywhere[place] for place in places})
+        check_peaks(nodes, inside, {place: everywhere[place] for place in known}, on_cuts, extracted)
+    check_allowables({place: everywhere[place] for place in places}, on_cuts)
 
 
-def check_peaks(nodes, inside, stresses, extracted):
+def check_peaks(nodes, inside, stresses, on_cuts, extracted):
     neighbors = defaultdict(set)
     for element in inside:
         corners = {(nodes[corner], element.part, element.material) for corner in element.corners}
         for place in corners:
             neighbors[place] |= corners
-    on_cuts = {node for row in table("faces") if row["kind"] == "cut" for node in numbers(row["nodes"])}
     positions = {number: position for position, number in nodes.items()}
     warning = [line for line in extracted.stdout.splitlines() if line.startswith(("INCOMPLETE", "They"))]
 
@@ -231,21 +232,23 @@ def zone_of(start, levels, neighbors, drop):
     return zone
 
 
-def check_allowables(stresses):
+def check_allowables(stresses, on_cuts):
     """Allows each material a little less or a little more than its highest stress."""
     materials = sorted({material for _, _, material in stresses}, reverse=True)
     lacking = {material for (_, _, material), stress in stresses.items() if stress is None}
     for name, formula in MEASURES.items():
-        levels = defaultdict(list)
-        for (_, _, material), stress in stresses.items():
+        levels, levels_on_cuts = defaultdict(list), defaultdict(list)
+        for (node, _, material), stress in stresses.items():
             if stress is not None:
                 levels[material].append(level_of(formula, stress))
+                if node in on_cuts:
+                    levels_on_cuts[material].append(level_of(formula, stress))
         options = ["peaks", "out.gsm", f"--by={name}", "--top=1", "--drop=45"]
         unjudged = run(*options)
         listing, _, warning = unjudged.stdout.partition("\nINCOMPLETE")
 
         for margins in itertools.product([1 - 1e-7, 1 + 1e-7], repeat=len(materials)):
-            limits, lines = [], ""
+            limits, lines, cuts = [], "", ""
             for material, margin in zip(materials, margins):
                 highest = max(levels[material], default=math.nan)
                 allowed = highest * margin if highest > 0 else 1
@@ -254,9 +257,12 @@ def check_allowables(stresses):
                 limits.append(f"--allow={material}={allowed!r}")
                 printed = f"{highest:.6g}".replace("nan", "NaN")
                 lines += f"Material {material}: highest {printed}, allowed {allowed:.6g}, {verdict}\n"
+                if not is_above and highest > 0 and highest in levels_on_cuts[material]:
+                    cuts += f"CUT: material {material} is highest on a cut face, and may be higher beyond it.\n"
 
             judged, fails = run(*options, *limits), "FAIL" in lines
-            assert judged.stdout == f"{listing}\n{lines}" + (warning and f"\nINCOMPLETE{warning}"), judged
+            sections = [listing, lines, cuts, warning and f"INCOMPLETE{warning}"]
+            assert judged.stdout == "\n".join(filter(None, sections)), judged
             assert judged.stderr == unjudged.stderr + "gearcut: a stress is above what's allowed\n" * fails, judged
             assert judged.returncode == (4 if fails else 3 if lacking else 0), judged
 
