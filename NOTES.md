@@ -1,10 +1,7 @@
 # Notes
 
 ## Open questions
-- What should `--allow` say of a material that has points with no value, and no known point above
-  its allowed stress? The ticket's "`PASS` otherwise" would pass it as if those points were
-  unstressed, against rule 3. So its verdict is a third word, `INCOMPLETE`, and the exit code is 3
-  unless another material fails. Is that the word that your scripts should see?
+None.
 
 ## Rules that must always hold
 1. Load cases are combined, and nodes averaged, component by component. Severity comes last.
@@ -68,4 +65,6 @@
   it in the last digit fails, though the two may print alike.
 - `--allow` judges just the model's points, so a material that's only outside the region is one that
   the model doesn't have. If several are unknown, the first that was given is named.
+- The `CUT` line has no tolerance either. A point on a cut that's below `highest` in the last digit
+  doesn't give one.
 - If a material fails and some points have no value, standard error says both.

@@ -98,6 +98,12 @@ line, in your order. `./gearcut peaks tooth.gsm --by tension --allow 3=700 --all
 `highest` is the largest measure among the material's points that have a value, or `NaN` if none
 has. A material that the model doesn't have is refused, with exit code 1 and no report.
 
+A verdict is only about the region that you extracted. So after the verdicts, again in your order, a
+material that doesn't fail gets a warning if its `highest` is above 0, and any of its points with
+that measure is at a node of a cut face, of any part or material. The exit code stays the same.
+
+    CUT: material 3 is highest on a cut face, and may be higher beyond it.
+
 ## Size
 The node table is held in memory, the elements are streamed, and only the results near the region
 are read. From a 1.5 GB file with 10 million elements, one tooth took 2 seconds and 340 MB of
@@ -138,6 +144,7 @@ file. These jobs, which many of the rules rely on, are only tested:
 | A zone has only points that have a value, and that are of its peak's part and material. It's noted as `cut` exactly if one of its nodes is on a cut face, and as `missing` exactly if one of its points has a neighbor with no value | |
 | Each material of `--allow` is judged once, in your order, and `highest` is the largest measure among its points that have a value. If the model lacks one of the materials, no report is printed | That the output without `--allow` is unchanged is only tested |
 | A material fails exactly if one of its points is above the allowed stress. It passes exactly if all of them have a value and none is above it | Only the model's points are judged, so a `PASS` says nothing of the stress beyond a cut. At exactly the allowed stress, rounding in the measure can give either verdict |
+| A material is marked for a `CUT` line exactly if it doesn't fail, its `highest` is above 0, and one of its points with that measure is at a node of a cut face | The stress can also be higher beyond a cut where it isn't the region's highest |
 | Unless it stops with an error, `peaks` chooses exit code 4 if any point is above its material's allowed stress, whatever `--top` and `--drop` are. Otherwise it chooses 3 if a point has no value, and else 0 | |
 
 The tests use examples, and compare the program with a separate, simple version of it. Simulated

@@ -1,5 +1,7 @@
 // Checks each material's highest stress against what the designer allows it.
-import ./model { Point }
+import ./mesh { NodeNumber }
+import ./model { Model, Point }
+import ./peaks
 import ./ranking { Severity }
 
 pub type Allowed = F64 where it.is_finite() and it > 0.0
@@ -30,18 +32,28 @@ pub table Verdict | word: Str {
 }
 
 // `highest` is of the material's points that have a value, and is none if none of them has.
-pub data Judgment { allowable: Allowable, highest: Severity?, verdict: Verdict }
+pub data Judgment {
+  allowable: Allowable,
+  highest: Severity?,
+  verdict: Verdict,
+  is_cut: Bool,  // It doesn't fail here, but it may beyond a cut.
+}
 
 // The model has no point of this material.
 pub data UnknownMaterial { material: u32 }
 
 // What one material's points come to.
-data Survey { highest: Severity? = none, has_missing: Bool = false }
+data Survey {
+  highest: Severity? = none,
+  highest_on_cut: Severity? = none,
+  has_missing: Bool = false,
+}
 
 // `levels` has the measure at each point, or none if the point has no value.
-pub fn judge(points: [Point], levels: [Severity?], allowables: [Allowable]) -> List<Judgment> {
-  require levels.size == points.size
+pub fn judge(model: Model, levels: [Severity?], allowables: [Allowable]) -> List<Judgment> {
+  require levels.size == model.points.size
 
+  spec points = model.points
   claim fails == allowables.any(allowable => not has_material(points, allowable.material))
   claim if fails UnknownMaterial { material } { not has_material(points, material) }
 
@@ -79,34 +91,61 @@ pub fn judge(points: [Point], levels: [Severity?], allowables: [Allowable]) -> L
     }
   }
 
+  // One that doesn't fail is noted exactly if it's stressed, and is at its highest on a cut face.
+  claim if succeeds {
+    every judgment in result {
+      judgment.is_cut
+        == (judgment.verdict != :failed
+          and judgment.highest is some(highest)
+          and highest > 0.0
+          and any row, point in points {
+            point.group.material == judgment.allowable.material
+              and levels[row] == some(highest)
+              and peaks.is_on_cut(model, row)
+          })
+    }
+  }
+
   if allowables.is_empty() { return [] }
 
-  surveys = survey_materials(points, levels)
+  surveys = survey_materials(model.points, levels, peaks.cut_nodes(model))
   allowables.map(allowable => {
     material = allowable.material
     survey = surveys.get(material) else fail UnknownMaterial { material }
-    Judgment { allowable, highest: survey.highest, verdict: survey.verdict(allowable.stress) }
+    verdict = survey.verdict(allowable.stress)
+    is_cut = verdict != :failed and survey.is_highest_on_cut()
+    Judgment { allowable, highest: survey.highest, verdict, is_cut }
   })
 }
 
-fn survey_materials(points: [Point], levels: [Severity?]) -> Map<u32, Survey> {
+fn survey_materials(
+  points: [Point],
+  levels: [Severity?],
+  on_cuts: Set<NodeNumber>,
+) -> Map<u32, Survey> {
   require levels.size == points.size
 
   claim are_surveys_of(result, points, levels)
+  claim are_cut_surveys_of(result, points, levels, on_cuts)
 
   var surveys = Map<u32, Survey>()
   for row, point in points {
     invariant are_surveys_of(surveys, points[..row], levels)
+    invariant are_cut_surveys_of(surveys, points[..row], levels, on_cuts)
 
-    surveys.get_or_insert(point.group.material, Survey {}).add(levels[row])
+    is_on_cut = on_cuts.has(point.node.number)
+    surveys.get_or_insert(point.group.material, Survey {}).add(levels[row], is_on_cut)
   }
 
   surveys
 }
 
-fn Survey.add(edit self, level: Severity?) {
+fn Survey.add(edit self, level: Severity?, is_on_cut: Bool) {
   match level {
-    some(known) => @highest = max(@highest else known, known)
+    some(known) => {
+      @highest = max(@highest else known, known)
+      if is_on_cut { @highest_on_cut = max(@highest_on_cut else known, known) }
+    }
     none => @has_missing = true
   }
 }
@@ -117,6 +156,11 @@ fn Survey.verdict(self, allowed: Allowed) -> Verdict {
   if @has_missing { :incomplete } else { :passed }
 }
 
+// A material with no stress is at its highest everywhere, which says nothing about a cut.
+fn Survey.is_highest_on_cut(self) -> Bool {
+  @highest_on_cut is some(level) and level > 0.0 and @highest == level
+}
+
 spec fn are_surveys_of(surveys: Map<u32, Survey>, points: [Point], levels: [Severity?]) -> Bool {
   points.all(point => surveys.has(point.group.material)) and every material, survey in surveys {
     has_material(points, material)
@@ -124,6 +168,28 @@ spec fn are_surveys_of(surveys: Map<u32, Survey>, points: [Point], levels: [Seve
       and survey.has_missing == any row, point in points {
         point.group.material == material and levels.get(row) is some(none)
       }
+  }
+}
+
+spec fn are_cut_surveys_of(
+  surveys: Map<u32, Survey>,
+  points: [Point],
+  levels: [Severity?],
+  on_cuts: Set<NodeNumber>,
+) -> Bool {
+  every material, survey in surveys {
+    (every row, point in points {
+      if point.group.material == material
+          and on_cuts.has(point.node.number)
+          and levels.get(row) is some(some(level)) {
+        survey.highest_on_cut is some(top) and level <= top
+      }
+    })
+      and (survey.highest_on_cut is none or any row, point in points {
+        point.group.material == material
+          and on_cuts.has(point.node.number)
+          and levels.get(row) == some(survey.highest_on_cut)
+      })
   }
 }
 

@@ -1,5 +1,7 @@
 import ./fixtures { bronze_gear, grid_node, steel_gear, steel_shaft, tension }
+import ./faces { FaceKind }
 import ./mesh { Group }
+import ./model { Face }
 
 const steel: u32 = 1
 const bronze: u32 = 2
@@ -11,8 +13,11 @@ fn judged(places: [(Group, Severity?)], limits: [(u32, F64)]) -> List<(Severity?
   })
 
   allowables = limits.map(((material, stress)) => Allowable { material, stress })
-  judge(points, places.map(place => place.1), allowables)
-    .map(found => (found.highest, found.verdict))
+  judge(
+    Model { combination: [], points, solids: [], faces: [] },
+    places.map(place => place.1),
+    allowables,
+  ).map(found => (found.highest, found.verdict))
 }
 
 test "a material is judged by its own points, in any part, in the order given" {
@@ -54,4 +59,39 @@ test "the first material that has no point is named" {
     [(steel, 1.0), (7, 1.0), (bronze, 1.0)],
   ) fails UnknownMaterial { material: 7 }
   expect judged([], [(steel, 1.0)]) fails UnknownMaterial { material: 1 }
+}
+
+// Each point is given by its node's x, its group and its level, and one face has just the first
+// point. Returns whether steel is noted as cut, when it's allowed 100.
+fn is_steel_cut(places: [(Int, Group, Severity?)], kind: FaceKind = :cut) -> Bool {
+  points = places.map(((x, group, level)) => {
+    Point { node: grid_node(x, 0, 0), group, stress: level.map(known => tension(known)) }
+  })
+
+  faces: List<Face> = [Face { solid: 0, corners: [0], kind }]
+  model = Model { combination: [], points, solids: [], faces }
+  judge(model, places.map(place => place.2), [
+    Allowable { material: steel, stress: 100.0 },
+  ])[0].is_cut
+}
+
+test "a cut is noted if any of the highest points is on it, and not for a lower one" {
+  just_below = F64.from_bits(F64(90.0).bits() - 1)
+  expect is_steel_cut([(0, steel_gear, 90.0), (1, steel_gear, just_below)])
+  expect is_steel_cut([(0, steel_gear, 90.0), (1, steel_gear, 90.0)])
+  expect is_steel_cut([(0, steel_gear, 5.0), (1, steel_gear, 90.0), (0, steel_shaft, 90.0)])
+  expect not is_steel_cut([(0, steel_gear, just_below), (1, steel_gear, 90.0)])
+  expect not is_steel_cut([(0, steel_gear, 90.0)], :surface)
+}
+
+test "another material's cut face counts, but its stress doesn't" {
+  expect is_steel_cut([(0, bronze_gear, 500.0), (0, steel_gear, 90.0)])
+  expect not is_steel_cut([(0, bronze_gear, 90.0), (1, steel_gear, 90.0)])
+}
+
+test "a cut is noted for an incomplete material, but not one that fails or has no stress" {
+  expect is_steel_cut([(0, steel_gear, 100.0), (1, steel_gear, none)])
+  expect not is_steel_cut([(0, steel_gear, 101.0)])
+  expect not is_steel_cut([(0, steel_gear, 0.0)])
+  expect not is_steel_cut([(0, steel_gear, none), (1, steel_gear, 90.0)])
 }

@@ -218,10 +218,10 @@ fn list_peaks(path: Path, options: PeakOptions) -> u8 {
   }
 
   // Every point of that model is judged, by the measure and the limits that the options give.
-  claim before allowables.judge(points, levels, limits) {
+  claim before allowables.judge(given, levels, limits) {
     identical(limits, options.limits[..])
-      and peaks.are_levels_of(levels, points, options.measure)
-      and any read_model(_) returned model { identical(points, model.points[..]) }
+      and peaks.are_levels_of(levels, given.points, options.measure)
+      and any read_model(_) returned model { identical(given, model) }
   }
 
   // Nothing is printed unless the model has every material, and the report gets those judgments.
@@ -243,7 +243,7 @@ fn list_peaks(path: Path, options: PeakOptions) -> u8 {
   model = read_model(path)
   terrain =
     peaks.terrain_of(model, options.measure, Drop(options.drop)) else fail Refusal.not_a_model
-  judged = allowables.judge(model.points, terrain.levels, options.limits)
+  judged = allowables.judge(model, terrain.levels, options.limits)
   found = peaks.find(terrain, options.top)
   io.write_stdout(report.describe_peaks(model, options.measure, found, judged))
 

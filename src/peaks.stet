@@ -82,7 +82,7 @@ fn levels_of(points: [Point], measure: Measure) -> List<Severity?>? {
 }
 
 // These are nodes and not points, since a cut face of any part or material counts.
-fn cut_nodes(model: Model) -> Set<NodeNumber> {
+pub fn cut_nodes(model: Model) -> Set<NodeNumber> {
   claim every node: NodeNumber {
     result.has(node) == model.faces.any(face => is_cut_at(model, face, node))
   }
@@ -117,7 +117,7 @@ spec fn is_cut_at(model: Model, face: Face, node: NodeNumber) -> Bool {
   face.kind == :cut and face.corners.any(row => model.points.get(row)?.node.number == node)
 }
 
-spec fn is_on_cut(model: Model, row: Size) -> Bool {
+pub spec fn is_on_cut(model: Model, row: Size) -> Bool {
   model.points.get(row) is some(point)
     and model.faces.any(face => is_cut_at(model, face, point.node.number))
 }

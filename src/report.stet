@@ -22,6 +22,9 @@ pub fn describe_peaks(model: Model, measure: Measure, found: Peaks, judged: [Jud
   if not found.listed.is_empty() { sections.push(peak_table(model, measure, found.listed)) }
   if not judged.is_empty() { sections.push(judged.map(judgment_text).join("")) }
 
+  on_cuts = judged.filter(judgment => judgment.is_cut)
+  if not on_cuts.is_empty() { sections.push(on_cuts.map(cut_text).join("")) }
+
   // A saved model doesn't say which elements had no result.
   if model.unknown_count() > 0 { sections.push(warning(model, [])) }
   sections.join("\n")
@@ -71,6 +74,11 @@ fn judgment_text(judgment: Judgment) -> Text {
   highest = judgment.highest.map(level => rounded(level)) else "NaN"
   allowed = rounded(judgment.allowable.stress)
   "Material {material}: highest {highest}, allowed {allowed}, {judgment.verdict.word}\n"
+}
+
+fn cut_text(judgment: Judgment) -> Text {
+  material = judgment.allowable.material
+  "CUT: material {material} is highest on a cut face, and may be higher beyond it.\n"
 }
 
 fn place_headings(measure: Measure) -> List<Text> {
