@@ -661,6 +661,27 @@ test "peaks judges the sample tooth's materials, whatever it lists" with scenari
   })
 }
 
+test "one flipped bit in a model doesn't turn a failure into a pass" with scenarios {
+  tooth = "--part 2 --angle -7.5:7.5 --case 1=1.5 --case 2=1"
+  command = "peaks tooth.gsm --by tension --allow 3=680"
+  refused = failure("that file isn't a model that extract saved, or it's damaged")
+  with_bar(() => {
+    expect run_command("sample -o gear.gsr") == CommandResult {}
+    expect run_command("extract gear.gsr -o tooth.gsm {tooth}").exit_code == 0
+    expect run_command(command).exit_code == 4
+
+    var saved = read_file_bytes("tooth.gsm") else panic("it was just saved")
+    model = compact.decode(saved) else panic("it isn't damaged yet")
+    worst = model.points.first_where(point => point.node.number == NodeNumber(100595))?.stress
+      else panic("that's the tooth's peak")
+    xx_at = saved.find_bytes(worst.xx.bits().le_bytes()) else panic("a float is saved as its bits")
+    saved[xx_at + 7] ^= 0x40  // This is the top bit of its exponent.
+    write_file("tooth.gsm", saved)
+    expect run_command(command) == refused
+    expect run_command("show tooth.gsm points") == refused
+  })
+}
+
 fn cut_line(material: u32) -> Text {
   "CUT: material {material} is highest on a cut face, and may be higher beyond it."
 }
