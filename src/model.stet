@@ -191,6 +191,14 @@ pub fn decode(saved: [u8]) -> Model? {
   if model.has_valid_rows() { model } else { none }
 }
 
+// A model that's saved now is refused if any one of its bytes is changed, to any other value.
+pub proof fn damage_is_refused(model: Model, saved: [u8], at: Size, byte: u8, damaged: [u8]) {
+  require is_saved_as(model, saved), at < saved.size, byte != saved[at]
+  require damaged == saved.with_item_at(at, byte)
+
+  claim decode(damaged) is none
+}
+
 fn Model.has_valid_rows(self) -> Bool {
   @solids.all(solid => solid.corners.all(row => row < @points.size))
     and @faces.all(

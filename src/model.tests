@@ -46,6 +46,17 @@ test "a saved model reads back, and a part of one doesn't" {
   for size in 0..saved.size { expect decode(saved[..size]) is none }
 }
 
+test "a saved model is refused if any bit of it is flipped" {
+  var saved = cut_bar().encode()
+  for at in 0..saved.size {
+    for bit in 0..8 {
+      saved[at] ^= u8(1 << bit)
+      expect decode(saved) is none
+      saved[at] ^= u8(1 << bit)
+    }
+  }
+}
+
 test "a model that refers to a row that it doesn't have is refused" {
   var model = cut_bar()
   match each(0..3) {
