@@ -19,6 +19,7 @@ None.
     whatever `--top` and `--drop` are, and even if other points have no value.
 12. A material passes only if every one of its points has a value, and none is above what's allowed.
 13. Without `--allow`, nothing is judged. With it, the peaks and their table are the same.
+14. A newly saved model with one damaged byte never gives a stress or a verdict.
 
 ## Other rules
 - Elements just outside the region count toward a node's value, if they have the same part and
@@ -33,7 +34,7 @@ None.
 - An element whose center is on the axis is in just the sectors that include 0 degrees.
 - Two triangles against one quadrilateral don't share a face, so all three are listed as `surface`,
   even deep inside a part.
-- Neither kind of file has a checksum, so a damaged digit gives a wrong stress.
+- A build from before models had a checksum refuses one that has it.
 - An element's center is the mean of its corners. Elements are never split.
 - Each element at a node counts equally in the mean, whatever its size.
 - Two elements share a face if it has the same nodes in both, even if they're of different parts.

@@ -57,6 +57,11 @@ with its own stress. `show MODEL TABLE` prints one of four tables as CSV.
 If an element has no result in one of your load cases, its points have no value. They print as `NaN`
 and aren't ranked, and the report says which results are missing.
 
+A model has a checksum, and `peaks` and `show` refuse one in which a byte has changed. Models that
+were saved before there was a checksum still open, but they can't be checked, and nor can result
+files. In those, damage that leaves a valid number gives a wrong stress with no warning. To protect
+an older model, extract it again.
+
 The exit code is 0 for success, 1 for a failure, 2 for a wrong command line, and 3 if `extract`
 saved a model, or `peaks` read one, in which some points have no value. It's 4 if `peaks` finds a
 material above its allowed stress, whether or not values are missing.
@@ -134,6 +139,7 @@ file. These jobs, which many of the rules rely on, are only tested:
 | Every element that has no stress is recorded as missing in some load case. Of the elements recorded for a case, the warning counts just those that leave a point without a value | Recording an element under the right case is only tested |
 | `extract` saves only after it has read the result file without a failure, and has then checked that the output isn't that result file or any other | Recognizing another result file is only tested. One that takes the name during the save itself is replaced |
 | Unless it stops with an error, `extract` has saved exactly the model that it built. It then chooses exit code 3 if a point has no value, and otherwise 0 | |
+| If any one byte of a model that it saves is changed, those bytes are never read as a model | That `peaks` and `show` then exit with 1 and print nothing is only tested, and so is opening a sound model, old or new. Damage to several bytes is very likely to be caught, but not certain |
 | No command but `extract` and `sample` writes a file, and `sample` saves in a way that refuses a name that's taken | Some disks have neither hard links nor a rename that can refuse. There, a file that takes the name at the last moment is replaced |
 
 | Proved of `peaks` | Where the proof stops |
@@ -156,5 +162,4 @@ name, or puts a result file under the model's name during the reading, its file 
 Checked as it runs: the result file's size, numbers, coordinates and corners, and that it doesn't
 change while it's read. A change is seen by the file's size, its modification time and its status
 change time. So it can be missed if it comes within a clock tick of the last one, or through a
-memory mapping. There's no checksum, so damage that leaves a valid number isn't noticed, in a result
-file or in a model.
+memory mapping.

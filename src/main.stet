@@ -191,7 +191,9 @@ fn read_region(input: Path, options: Extract) -> Extraction {
 
 fn read_model(path: Path) -> compact.Model {
   // A result file that's named by mistake may not fit in memory.
-  if begins_with(path, compact.magic) == false { fail Refusal.not_a_model }
+  if [compact.magic, compact.unchecked_magic].all(magic => begins_with(path, magic) == false) {
+    fail Refusal.not_a_model
+  }
 
   compact.decode(io.read(path)) else fail Refusal.not_a_model
 }
