@@ -1,8 +1,11 @@
 #!/usr/bin/env python3
 """Gives extract the odd names that -o can have, which a simulated machine doesn't know."""
+import fcntl
 import os
 import resource
 import subprocess
+import termios
+import tty
 from pathlib import Path
 
 PROGRAM = os.environ["PROGRAM"]
@@ -16,6 +19,22 @@ def extract(name, *options, **how):
 def fill_disk():
     """Leaves room for the tooth, but not for the whole gear."""
     resource.setrlimit(resource.RLIMIT_FSIZE, (204_800, 204_800))
+
+
+def extract_at_terminal(name, streams):
+    """Connects those streams to a terminal. Returns the exit code, and all that was printed anywhere."""
+    screen, terminal = os.openpty()
+    tty.setraw(terminal)
+
+    # This region's model fits in the terminal's buffer, so nothing has to read it meanwhile.
+    ended = extract(name.format(own_name=os.ttyname(terminal)), "--angle=0:3", "--radius=50.5:52", "--z=0:3",
+                    stdin=terminal, **dict.fromkeys(streams, terminal),
+                    start_new_session=True, preexec_fn=lambda: fcntl.ioctl(0, termios.TIOCSCTTY))
+    os.write(terminal, b"<end>")
+    shown = b""
+    while not shown.endswith(b"<end>"):
+        shown += os.read(screen, 4096)
+    return ended.returncode, shown.removesuffix(b"<end>") + (ended.stdout or b"") + (ended.stderr or b"")
 
 
 subprocess.run([PROGRAM, "sample", "-o", "gear.gsr"], check=True)
@@ -39,6 +58,16 @@ os.symlink(model, "latest.gsm")
 model.chmod(0o640)
 assert extract("latest.gsm").returncode == 0
 assert os.path.islink("latest.gsm") and model.read_bytes() != old and model.stat().st_mode & 0o777 == 0o640
+
+# A terminal never gets the model. As standard output or error, it's refused just as a pipe is.
+os.symlink("/dev/stdout", "printed")
+as_pipe = (1, extract("/dev/stdout").stderr)
+for streams in [["stdout", "stderr"], ["stdout"], ["stderr"]]:
+    for name in ["/dev/stdout", "/dev/stderr", "/dev/fd/1", "/dev/fd/2", "/dev/stdin", "{own_name}", "printed"]:
+        assert extract_at_terminal(name, streams) == as_pipe, f"-o {name} wasn't refused as a pipe is"
+for name, streams in [("/dev/tty", ["stdout", "stderr"]), ("/dev/tty", []), ("/dev/stdin", []), ("{own_name}", [])]:
+    code, printed = extract_at_terminal(name, streams)
+    assert code == 1 and printed.startswith(b"gearcut: ") and printed.count(b"\n") == 1, (name, printed)
 
 # The model can be thrown away, under any name for /dev/null.
 os.symlink("/dev/null", "nowhere")
