@@ -10,7 +10,8 @@ None.
 4. Every node and element that I get still has its original number.
 5. The outer faces are exactly those that no other element of the region shares.
 6. No place that's left off `extract`'s list is more highly stressed than one that's on it.
-7. My result files are never overwritten, and a failed run never leaves half a model.
+7. My result files are never overwritten, and a failed run never leaves half a model. A failed or
+   interrupted save leaves my old model whole, whatever `-o` names.
 8. `peaks` hides no hot place. Unless `--top` is 0, every point with a measure above 0 either has a
    listed peak at least as high in its zone, or is no higher than the last peak listed.
 9. `peaks` lists no place twice: two peaks' zones never share a point.
@@ -47,6 +48,8 @@ None.
   So it refuses a file that it can't read. It looks before the reading and just before the save,
   and would replace a result file that took the name during the save itself.
 - `extract` won't save to its own standard output or error. `-o /dev/null` gives just the report.
+- `extract` refuses any other device, and a name that it could only write in place, such as
+  `/dev/fd/3` or `/dev/stdin`. It finds that out when it comes to save.
 - If the report can't be printed, the exit code is 1, though the model has been saved.
 - `sample` never replaces a file.
 - The result file has to be a regular file, and not a pipe.

@@ -138,7 +138,8 @@ file. These jobs, which many of the rules rely on, are only tested:
 | `extract` lists as many points as you asked for, or all that have a value if those are fewer. They're in order, with ties by node, part and material. None is listed twice, and none with a value that's left off is worse than one that's listed | |
 | Every element that has no stress is recorded as missing in some load case. Of the elements recorded for a case, the warning counts just those that leave a point without a value | Recording an element under the right case is only tested |
 | `extract` saves only after it has read the result file without a failure, and has then checked that the output isn't that result file or any other | Recognizing another result file is only tested. One that takes the name during the save itself is replaced |
-| Unless it stops with an error, `extract` has saved exactly the model that it built. It then chooses exit code 3 if a point has no value, and otherwise 0 | |
+| Unless it stops with an error, `extract` has saved exactly the model that it built. It then chooses exit code 3 if a point has no value, and otherwise 0 | Nothing is saved if the output is `/dev/null`, and recognizing that is only tested |
+| `extract` writes only by a call that fills a new file and then renames it | That this keeps the old model whole, and refuses a terminal or a name such as `/dev/fd/3`, is only tested |
 | If any one byte of a model that it saves is changed, those bytes are never read as a model | That `peaks` and `show` then exit with 1 and print nothing is only tested, and so is opening a sound model, old or new. Damage to several bytes is very likely to be caught, but not certain |
 | No command but `extract` and `sample` writes a file, and `sample` saves in a way that refuses a name that's taken | Some disks have neither hard links nor a rename that can refuse. There, a file that takes the name at the last moment is replaced |
 

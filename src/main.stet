@@ -1,6 +1,6 @@
 // The gearcut command: its options, its messages and its exit codes.
 import cli
-import file_changes { SaveBatch, SaveOptions }
+import file_changes { SaveBatch, SaveOptions, Writer }
 import file_details
 import io
 import system
@@ -115,17 +115,17 @@ fn Extract.region(self) -> Region {
 fn extract(input: Path, out: Path, options: Extract) -> u8 {
   // Nothing is saved until, with the reading done, the output is known not to be this result file
   // or any other.
-  claim before io.save(saved, _) {
+  claim before save_model(saved, _) {
     after read_region(_, _) returned _ {
       last io.is_same_file(input, saved) returned false
         and last is_result_file(saved) returned false
     }
   }
 
-  claim never uses files except [files.read, io.save]
+  claim never uses files except [files.read, save_model]
 
   // The model is only saved whole, and once the result file has been read without a failure.
-  claim before io.save(_, contents) {
+  claim before save_model(_, contents) {
     any read_region(path, _) returned extracted {
       path == input and compact.is_saved_as(extracted.model, contents)
     }
@@ -133,7 +133,7 @@ fn extract(input: Path, out: Path, options: Extract) -> u8 {
 
   // The exit code is 0 only if the model was saved, and every one of its points has a value.
   claim if succeeds {
-    io.save(out, _) returned _ and any read_region(_, _) returned extracted {
+    save_model(out, _) returned _ and any read_region(_, _) returned extracted {
       result == if extracted.model.points.any(point => point.stress is none) { 3 } else { 0 }
     }
   }
@@ -149,7 +149,7 @@ fn extract(input: Path, out: Path, options: Extract) -> u8 {
   spots = ranking.hot_spots(model.points, options.top)
   contents = model.encode()
   check_output(input, out)  // The work above can take minutes.
-  io.save(out, contents)
+  save_model(out, contents)
   io.write_stdout(report.describe(model, spots, gaps))
   if model.unknown_count() > 0 {
     return io.report(exit_incomplete, "gearcut: the model was saved, but some results are missing")
@@ -157,6 +157,23 @@ fn extract(input: Path, out: Path, options: Extract) -> u8 {
 
   0
 }
+
+// Unlike io.save, this never writes in place. It refuses a name that a rename can't replace, such
+// as /dev/fd/3 or a terminal's.
+fn save_model(out: Path, contents: [u8]) {
+  claim never uses files except [files.read, file_changes.save_by_writer, Writer.add]
+  claim before file_changes.save_by_writer(path, _, _) { path == out }
+  claim before Writer.add(_, added) { added == contents and Writer.add never called }
+  claim if succeeds {
+    is_discarded(out) returned true
+      or (file_changes.save_by_writer returned _ and Writer.add returned _)
+  }
+
+  if is_discarded(out) { return }
+  file_changes.save_by_writer(out, (edit writer) => writer.add(contents))
+}
+
+fn is_discarded(path: Path) -> Bool { io.is_same_file(path, "/dev/null") }
 
 fn check_output(input: Path, out: Path) {
   if io.is_same_file(input, out) { fail Refusal.out_is_input }
