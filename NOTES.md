@@ -47,7 +47,8 @@ None.
 - `extract` replaces any existing file but a result file, which it knows by its first eight bytes.
   So it refuses a file that it can't read. It looks before the reading and just before the save,
   and would replace a result file that took the name during the save itself.
-- `extract` won't save to its own standard output or error. `-o /dev/null` gives just the report.
+- `extract` won't save to its own standard output or error, even at a terminal. `-o /dev/null`
+  gives just the report.
 - `extract` refuses any other device, and a name that it could only write in place, such as
   `/dev/fd/3` or `/dev/stdin`. It finds that out when it comes to save.
 - If the report can't be printed, the exit code is 1, though the model has been saved.

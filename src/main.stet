@@ -181,9 +181,9 @@ fn check_output(input: Path, out: Path) {
   if is_printed_to(out) { fail Refusal.out_is_printed }
 }
 
-// A device such as /dev/null keeps nothing, so it can take both the model and the report.
+// /dev/null keeps nothing, so it can take both the model and the report.
 fn is_printed_to(path: Path) -> Bool {
-  io.stat(path)?.kind != :char_device
+  not is_discarded(path)
     and (io.is_same_file(path, "/dev/stdout") or io.is_same_file(path, "/dev/stderr"))
 }
 
