@@ -864,3 +864,81 @@ test "a wrong allowable exits with 2, and prints no report" with scenarios {
     expect outcome.stderr.starts_with("gearcut: --allow")
   })
 }
+
+// Four bricks along x from 32 to 36.
+fn short_bar() -> List<Element> {
+  List.filled_by(4, at => Element {
+    number: ElementNumber(u32(at + 1)),
+    group: steel_gear,
+    corners: cross_section(at) + cross_section(at + 1),
+  })
+}
+
+// Every byte of this is zero, in a file of the short bar.
+fn unwritten_case() -> Case {
+  Case { number: 0, name: "", results: [none, none, none, none] }
+}
+
+test "the load case that a solver finished can be used, though it stopped early" with scenarios {
+  listed = """
+    Nodes: 20
+    x from 32 to 36
+    y from 0 to 2
+    z from 0 to 2
+
+    Part  Material  Elements
+       1         1         4
+
+    Case  Name
+       1  torque
+
+    Load cases never written: 2
+
+    """
+  warning = """
+    INCOMPLETE: results are missing for 8 of 16 points.
+    They have no value and aren't ranked, so the true peak may be higher.
+    """
+  extracted = """
+    Region: 3 elements, 16 points, 14 outer faces (1 cut)
+    Loads: 1 * case 1 (torque)
+
+    Rank  Von Mises  Node  Part  Material   x  y  z
+       1        180    41     1         1  35  0  0
+
+    {warning}
+    Case 1 has no result for 1 element: 1
+
+    """
+  judged = """
+    Peaks: 1
+
+    Rank  Von Mises  Node  Part  Material   x  y  z  Zone  Notes
+       1        180    41     1         1  35  0  0     4    cut
+
+    Material 1: highest 180, allowed 190, INCOMPLETE
+
+    {cut_line(1)}
+
+    {warning}
+
+    """
+  results: List<Stress?> = [none, tension(128.0), tension(160.0), tension(200.0)]
+  torque = Case { number: 1, name: "torque", results }
+  with_bar(() => {
+    write_file("bar.gsr", file_of(short_bar(), [torque, unwritten_case(), unwritten_case()]))
+    expect run_command("info bar.gsr") == CommandResult { stdout: listed }
+    expect extract_bar("--case 0=1") == failure("the file has no load case 0")
+    expect extract_bar("--case 1=1 --x 32:35 --top 1") == CommandResult {
+      exit_code: 3,
+      stdout: extracted,
+      stderr: "gearcut: the model was saved, but some results are missing\n",
+    }
+
+    expect run_command("peaks cut.gsm --allow 1=190") == CommandResult {
+      exit_code: 3,
+      stdout: judged,
+      stderr: "gearcut: some results are missing\n",
+    }
+  })
+}
