@@ -942,3 +942,57 @@ test "the load case that a solver finished can be used, though it stopped early"
     }
   })
 }
+
+test "load cases that were never written change no answer, wherever they are" with scenarios {
+  written = [
+    Case { number: 7, name: "", results: [tension(1.0), tension(2.0), none, tension(4.0)] },
+    Case { number: each(0, 3), name: "", results: [none, none, tension(30.0), tension(40.0)] },
+  ]
+
+  var cases = List<Case>()
+  for load_case in written {
+    for _ in 0..each(0, 1, 2) { cases.push(unwritten_case()) }
+    cases.push(load_case)
+  }
+
+  cases.grow_by(each(0, 1), unwritten_case())
+  unwritten = cases.size - written.size
+  note = if unwritten == 0 { "" } else { "\nLoad cases never written: {unwritten}\n" }
+  with_bar(() => {
+    expect info_of(file_of(short_bar(), cases)).stdout
+      == info_of(file_of(short_bar(), written)).stdout + note
+
+    for options in ["--case 0=1", "--case 3=1", "--case 7=1", "--case 3=-2 --case 7=1"] {
+      write_file("bar.gsr", file_of(short_bar(), written))
+      expected = (extract_bar(options), read_file_bytes("cut.gsm"))
+      write_file("bar.gsr", file_of(short_bar(), cases))
+      expect (extract_bar(options), read_file_bytes("cut.gsm")) == expected
+    }
+  })
+}
+
+test "a load case with any one byte set is a real one" with scenarios {
+  blank = file_of(short_bar(), [unwritten_case(), unwritten_case(), unwritten_case()])
+  case_size = 36 + 4 * 25
+  with_bar(() => {
+    for at in blank.size - 2 * case_size..blank.size - case_size {
+      var contents = copy blank
+      contents[at] = 1
+      expect info_of(contents).stdout.ends_with("\n\nLoad cases never written: 2\n")
+    }
+
+    // So two of them can have the same number.
+    var twins = copy blank
+    twins[blank.size - 1] = 1
+    twins[blank.size - case_size - 1] = 1
+    expect info_of(twins) == damaged("there's more than one load case 0")
+  })
+}
+
+test "load cases that were never written are counted with commas" with scenarios {
+  cases = List.filled(1234, Case { number: 0, name: "", results: [] })
+  with_bar(() => {
+    expect info_of(file_of([], cases)).stdout
+      .ends_with("\nCase  Name\n\nLoad cases never written: 1,234\n")
+  })
+}

@@ -102,19 +102,24 @@ def make_analysis(rng, width, start=0):
     return nodes, elements, cases
 
 
-def save(nodes, elements, cases):
+def save(nodes, elements, cases, unwritten=()):
+    """Puts a load case that was never written at each of the `unwritten` rows."""
+    blocks = [
+        struct.pack("<I32s", number, b"a load")
+        + b"".join(struct.pack("<B6f", result is not None, *(result or [77] * 6)) for result in results.values())
+        for number, results in cases.items()
+    ]
+    for row in unwritten:
+        blocks.insert(row, bytes(36 + 25 * len(elements)))
     rows = {position: row for row, position in enumerate(nodes)}
     with open("in.gsr", "wb") as file:
-        file.write(struct.pack("<8s3I", b"GEARSTR1", len(nodes), len(elements), len(cases)))
+        file.write(struct.pack("<8s3I", b"GEARSTR1", len(nodes), len(elements), len(blocks)))
         for position, number in nodes.items():
             file.write(struct.pack("<I3f", number, *position))
         for element in elements:
             corners = [rows[corner] for corner in element.corners]
             file.write(struct.pack("<12I", *element[:3], len(corners), *(corners + [2**32 - 1] * 4)[:8]))
-        for number, results in cases.items():
-            file.write(struct.pack("<I32s", number, b"a load"))
-            for result in results.values():
-                file.write(struct.pack("<B6f", result is not None, *(result or [77] * 6)))
+        file.writelines(blocks)
 
 
 def run(*arguments):
@@ -329,6 +334,17 @@ save(*analysis)
 check(*analysis, {30: 1, 5: 1}, "--angle 180.1:270 --z=-9:-1",
       lambda element: center(element)[0] <= 0 and center(element)[1] < 0 and -9 <= center(element)[2] <= -1)
 check(*analysis, {12: 1}, "--angle 45:45", lambda element: center(element)[0] == center(element)[1] > 0)
+
+# Load cases that were never written change nothing, but one byte in any block makes a real case 0.
+save(*analysis, unwritten=[0, 2, 3, 7])
+check(*analysis, {5: 1, 7: -2, 30: 0.5, 12: 1}, "--x 1:3", lambda element: 1 <= center(element)[0] <= 3)
+assert run("info", "in.gsr").stdout.endswith("   5  a load\n\nLoad cases never written: 4\n")
+for from_end in [1, 25 * len(elements) // 2, 25 * (len(elements) - 4096), 25 * (len(elements) - 4096) + 1]:
+    save(*analysis, unwritten=[0, 5])
+    with open("in.gsr", "r+b") as file:
+        file.seek(-from_end, os.SEEK_END)
+        file.write(b"\1")
+    assert run("info", "in.gsr").stdout.endswith("   5  a load\n   0\n\nLoad cases never written: 1\n")
 
 # A number that's used twice is refused, however far apart the two are.
 for kind, number, damaged in [
