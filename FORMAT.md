@@ -18,9 +18,15 @@ stresses can be in any units.
   and the slots past its corner count are ignored.
 - **Each load case** is followed by one result for every element, in the order of the element table.
   All stresses are in the model's x, y and z axes.
-- **The status** is 1 if there's a result, and 0 if it's missing. So a stretch of the file that a
-  solver never filled in reads as missing, and not as zero stress. A result with a NaN or an
-  infinity in it is missing too.
+- **A load case whose every byte is zero,** results included, was never written, and has no number.
+  A file may have any number of them, anywhere among the others. A case 0 with a name, or with any
+  other byte set, is a real one.
+- **The status** is 1 if there's a result, and 0 if it's missing. So a result that a solver never
+  began reads as missing, and not as zero stress. A result with a NaN or an infinity in it is
+  missing too.
+- **A result that was cut off partway** can't be told from a true one. Its status is already 1, so
+  the bytes that were never filled in are read as zeros of its stress.
+- **There's no checksum,** so damage that leaves a valid number can't be noticed.
 
 | Corners | Shape | Order |
 |-|-|-|

@@ -7,6 +7,7 @@ None.
 1. Load cases are combined, and nodes averaged, component by component. Severity comes last.
 2. A value is never averaged across different parts or materials.
 3. A missing result is never treated as zero. Whatever depends on it is missing too, and I'm told.
+   A single result that was cut off partway can't be seen to be missing.
 4. Every node and element that I get still has its original number.
 5. The outer faces are exactly those that no other element of the region shares.
 6. No place that's left off `extract`'s list is more highly stressed than one that's on it.
@@ -21,6 +22,8 @@ None.
 12. A material passes only if every one of its points has a value, and none is above what's allowed.
 13. Without `--allow`, nothing is judged. With it, the peaks and their table are the same.
 14. A newly saved model with one damaged byte never gives a stress or a verdict.
+15. A load case that was never written never gives a value, and never stops me from using a finished
+    one.
 
 ## Other rules
 - Elements just outside the region count toward a node's value, if they have the same part and

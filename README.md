@@ -66,6 +66,14 @@ The exit code is 0 for success, 1 for a failure, 2 for a wrong command line, and
 saved a model, or `peaks` read one, in which some points have no value. It's 4 if `peaks` finds a
 material above its allowed stress, whether or not values are missing.
 
+## When a solver stops early
+You can use the load cases that it finished. One whose every byte is zero was never written, and has
+no number, so `--case` can't name it. `info` leaves those out of its table, and ends with their
+count, as in `Load cases never written: 2`.
+
+A single result that was cut off partway can't be told from a true one. The components that the
+solver didn't reach are read as zero, with no warning, so take care with the case that it stopped in.
+
 ## Peaks
 `peaks MODEL` reads a saved model, and writes no file.
 
@@ -112,7 +120,8 @@ that measure is at a node of a cut face, of any part or material. The exit code 
 ## Size
 The node table is held in memory, the elements are streamed, and only the results near the region
 are read. From a 1.5 GB file with 10 million elements, one tooth took 2 seconds and 340 MB of
-memory. Keeping the whole model took 26 seconds and 8 GB.
+memory. Keeping the whole model took 26 seconds and 8 GB. A load case that was never written is read
+to its end, to be sure of that.
 
 `peaks` holds the model in memory. With 1.3 million elements it took about a second and 500 MB, at
 any drop. A million elements in shuffled order took 4 to 6 seconds.
@@ -123,6 +132,7 @@ proofs are about the answers that are given, and don't rule out a crash or the r
 file. These jobs, which many of the rules rely on, are only tested:
 
 - Reading the command line, finding the records in a result file, and reading a saved model.
+- Telling which load cases were never written.
 - Working out von Mises and the other measures, including when a tiny one counts as 0.
 - Printing the reports, verdicts, tables and messages.
 - Passing the exit code that a command chose on to your shell.

@@ -69,9 +69,9 @@ fn find_terms(results: ResultFile, wanted: [Factored]) -> List<TermRow> {
   cases = results.cases()
   wanted.map(factored => {
     number = factored.case_number
-    row = cases.find_where(load_case => load_case.number == number)
+    found = cases.first_where(written => written.load_case.number == number)
       else fail Mismatch.no_case(number)
-    TermRow { row, term: Term { load_case: cases[row], factor: factored.factor } }
+    TermRow { row: found.row, term: Term { load_case: found.load_case, factor: factored.factor } }
   })
 }
 

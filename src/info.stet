@@ -13,14 +13,21 @@ pub fn describe(results: ResultFile) -> Text {
     group_rows.push(["{entry.key.part}", "{entry.key.material}", entry.value.with_commas()])
   }
 
+  cases = results.cases().map(found => found.load_case)
   var case_rows: List<List<Text>> = [["Case", "Name"]]
-  for load_case in results.cases() { case_rows.push(["{load_case.number}", load_case.name]) }
+  for load_case in cases { case_rows.push(["{load_case.number}", load_case.name]) }
 
-  sections = [
+  var sections: List<Text> = [
     "Nodes: {nodes.size.with_commas()}\n" + extent(nodes),
     unicode.format_table(group_rows, [:right, :right, :right]),
     unicode.format_table(case_rows, [:right, :left]),
   ]
+
+  unwritten = Int(results.header.case_count) - cases.size
+  if unwritten > 0 {
+    sections.push("Load cases never written: {unwritten.with_commas()}\n")
+  }
+
   sections.join("\n")
 }
 

@@ -12,6 +12,9 @@ pub const records_per_block = 4096
 // An open file, whose size agrees with its header.
 pub type ResultFile { file: read io.File, pub readonly header: Header }
 
+// A load case, with its row among all that the file has room for.
+pub data CaseRow { row: Int, load_case: LoadCase }
+
 // Fails if the file changes between the reading of its header and the end of `use`, as when a
 // solver is still writing.
 pub fn with_open<T: Owned, E>(
@@ -99,15 +102,30 @@ pub fn ResultFile.each_element(self, nodes: [Node], visit: fn(Int, Element)) {
   refuse_repeats("element", seen)
 }
 
-pub fn ResultFile.cases(self) -> List<LoadCase> {
-  var cases = List<LoadCase>()
+// Leaves out the load cases that were never written, whose every byte is zero.
+pub fn ResultFile.cases(self) -> List<CaseRow> {
+  var cases = List<CaseRow>()
   for row in 0..Int(@header.case_count) {
-    cases.push(records.read_case(@read(@case_offset(row), records.case_size)))
+    record = @read(@case_offset(row), records.case_size)
+    if is_blank(record) and @has_blank_results(row) { continue }
+    cases.push(CaseRow { row, load_case: records.read_case(record) })
   }
 
-  refuse_repeats("load case", cases.map(load_case => load_case.number))
+  refuse_repeats("load case", cases.map(found => found.load_case.number))
   cases
 }
+
+fn ResultFile.has_blank_results(self, case_row: Int) -> Bool {
+  end = @case_offset(case_row + 1)
+  block_size = records_per_block * records.result_size
+  for offset in @case_offset(case_row) + records.case_size..end by block_size {
+    if not is_blank(@read(offset, min(block_size, end - offset))) { return false }
+  }
+
+  true
+}
+
+fn is_blank(contents: [u8]) -> Bool { contents.all(byte => byte == 0) }
 
 // Returns one load case's results for some rows of the element table, which are in rising order.
 // It reads everything between them, so pass rows that are close together.
