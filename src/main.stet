@@ -173,7 +173,9 @@ fn save_model(out: Path, contents: [u8]) {
   file_changes.save_by_writer(out, (edit writer) => writer.add(contents))
 }
 
-fn is_discarded(path: Path) -> Bool { io.is_same_file(path, "/dev/null") }
+fn is_discarded(path: Path) -> Bool {
+  io.stat(path) is some(named) and io.stat("/dev/null") is some(null) and named.is_same_file(null)
+}
 
 fn check_output(input: Path, out: Path) {
   if io.is_same_file(input, out) { fail Refusal.out_is_input }
