@@ -220,10 +220,7 @@ pub proof fn damage_is_refused(model: Model, saved: [u8], at: Size, byte: u8, da
   claim decode(damaged) is none
 
   if at >= contents_at {
-    prove damaged[contents_at..] == saved[contents_at..].with_item_at(at - contents_at, byte)
     crc.crc32_shows_change(0, saved[contents_at..], at - contents_at, byte)
-  } else {
-    prove damaged[contents_at..] == saved[contents_at..]
   }
 }
 
