@@ -125,7 +125,8 @@ fn ResultFile.has_blank_results(self, case_row: Int) -> Bool {
   true
 }
 
-fn is_blank(contents: [u8]) -> Bool { contents.all(byte => byte == 0) }
+// Counting has no early exit, so it's much faster than `all` on a long run of zeros.
+fn is_blank(contents: [u8]) -> Bool { contents.count(byte => byte != 0) == 0 }
 
 // Returns one load case's results for some rows of the element table, which are in rising order.
 // It reads everything between them, so pass rows that are close together.
