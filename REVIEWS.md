@@ -96,3 +96,8 @@ still open.
    case 1 to xx = 13 alone, and extract `--material 3 --case 1=1.1`. `peaks --drop 0` gives
    `Peaks: 96`, though the README says that a plateau gives one. The dips are rounding in the mean,
    and `--drop 1e-9` gives one peak. Is that acceptable?
+
+## 2027-01-09, the owner's answer
+Nothing above is still open. A ticket had both bugs fixed, along with the first review's findings 1
+and 2, and the unwritten load cases of its finding 3. The owner accepts the other findings as they
+are.
