@@ -96,8 +96,9 @@ to a point with no value. If any point of the model has no value, the report end
 
 ## Allowable stresses
 `--allow` checks every point of a material, in any part, by the measure that `--by` chooses. So
-`--top` and `--drop` make no difference to it. After the peaks, each material that you name gets a
-line, in your order. `./gearcut peaks tooth.gsm --by tension --allow 3=700 --allow 2=30` ends with:
+`--top` and `--drop` make no difference to it, and it makes none to the peaks. After the peaks, each
+material that you name gets a line, in your order.
+`./gearcut peaks tooth.gsm --by tension --allow 3=700 --allow 2=30` ends with:
 
     Material 3: highest 691.992, allowed 700, PASS
     Material 2: highest 33.539, allowed 30, FAIL
