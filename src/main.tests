@@ -3,59 +3,46 @@ import server/scenarios {
   CommandResult, check_all_or_nothing, read_file_bytes, run_command, write_file,
 }
 import codec
-import csv
 import file_details
 import sim
 import ./fixtures { Case, bar_file, brick, file_of, steel_gear, steel_shaft, tension }
 import ./mesh { Element, ElementNumber, Node, NodeNumber, Position }
 import ./stress { Stress }
 
-fn with_bar(scene: fn()) {
-  scenarios.run(main, autostart: false, files: [("bar.gsr", bar_file())], scene)
+// The machine has no files.
+pub fn with_gearcut(scene: fn()) { scenarios.run(main, autostart: false, scene) }
+
+// The machine has this result file, as in.gsr.
+pub fn with_results(contents: [u8], scene: fn()) {
+  scenarios.run(main, autostart: false, files: [("in.gsr", contents)], scene)
 }
 
-fn failure(message: Str) -> CommandResult {
-  CommandResult { exit_code: 1, stderr: "gearcut: {message}\n" }
-}
+pub fn with_bar(scene: fn()) { with_results(bar_file(), scene) }
 
-fn info_of(contents: [u8]) -> CommandResult {
+// Saves the contents as other.gsr first.
+pub fn info_of(contents: [u8]) -> CommandResult {
   write_file("other.gsr", contents)
   run_command("info other.gsr")
 }
 
+pub fn run_extract(options: Str) -> CommandResult {
+  run_command("extract in.gsr -o cut.gsm {options}")
+}
+
+// The lines of one table of the model that `run_extract` saved.
+pub fn shown(name: Str) -> List<Text> {
+  run_command("show cut.gsm {name}").stdout.lines().map(line => copy line)
+}
+
+pub fn failure(message: Str) -> CommandResult {
+  CommandResult { exit_code: 1, stderr: "gearcut: {message}\n" }
+}
+
+pub fn not_a_model() -> CommandResult {
+  failure("that file isn't a model that extract saved, or it's damaged")
+}
+
 fn damaged(message: Str) -> CommandResult { failure("can't use the result file: {message}") }
-
-test "info lists the extent, the parts and the load cases" with scenarios {
-  expected = """
-    Nodes: 20
-    x from 0 to 4
-    y from 0 to 1
-    z from 0 to 1
-
-    Part  Material  Elements
-       1         1         2
-       2         1         2
-
-    Case  Name
-      10  torque
-      20  press fit
-
-    """
-  with_bar(() => {
-    expect run_command("info bar.gsr") == CommandResult { stdout: expected }
-    expect info_of(file_of([], [])).stdout == "Nodes: 0\n\nPart  Material  Elements\n\nCase  Name\n"
-  })
-}
-
-test "info lists the groups by part, and then by material" with scenarios {
-  elements = [brick(1, steel_shaft, 0), brick(2, fixtures.bronze_gear, 1), brick(3, steel_gear, 2)]
-  with_bar(() => {
-    expect info_of(file_of(elements, [])).stdout
-        .lines()[6..9]
-        .map(line => line.words().list().join(" "))
-      == ["1 1 1", "1 2 1", "2 1 1"]
-  })
-}
 
 test "a file that's missing, foreign, cut short or too long is refused" with scenarios {
   with_bar(() => {
@@ -83,10 +70,6 @@ test "a number that's used twice is refused" with scenarios {
   })
 }
 
-fn extract_bar(options: Str) -> CommandResult {
-  run_command("extract bar.gsr -o cut.gsm {options}")
-}
-
 test "a damaged record is named, and nothing is saved" with scenarios {
   // The nodes begin at byte 20, the elements at 340, and the first load case at 532.
   (at, value, message) = each(
@@ -101,8 +84,8 @@ test "a damaged record is named, and nothing is saved" with scenarios {
   var contents = bar_file()
   contents.store_le32(at, value)
   with_bar(() => {
-    write_file("bar.gsr", contents)
-    expect extract_bar("--case 10=1") == damaged(message)
+    write_file("in.gsr", contents)
+    expect run_extract("--case 10=1") == damaged(message)
     expect read_file_bytes("cut.gsm") is none
   })
 }
@@ -122,7 +105,7 @@ test "extract combines the cases, and lists each side of a border on its own" wi
 
     """
   with_bar(() => {
-    expect extract_bar("--case 10=2 --case 20=2 --x 1:2 --top 5")
+    expect run_extract("--case 10=2 --case 20=2 --x 1:2 --top 5")
       == CommandResult { stdout: expected }
   })
 }
@@ -142,21 +125,21 @@ test "a missing result is reported, and has its own exit code" with scenarios {
     """
   stderr = "gearcut: the model was saved, but some results are missing\n"
   with_bar(() => {
-    expect extract_bar("--case 10=1 --case 20=-1 --x 2:3 --top 1")
+    expect run_extract("--case 10=1 --case 20=-1 --x 2:3 --top 1")
       == CommandResult { exit_code: 3, stdout, stderr }
-    expect extract_bar("--case 10=1").exit_code == 0
+    expect run_extract("--case 10=1").exit_code == 0
   })
 }
 
 test "a neighbor's missing result is only a gap if it belongs with the region" with scenarios {
   elements = [brick(1, steel_shaft, 0), brick(2, steel_gear, 1), brick(3, steel_gear, 2)]
   with_bar(() => {
-    write_file("bar.gsr", file_of(elements, [
+    write_file("in.gsr", file_of(elements, [
       Case { number: 1, name: "", results: [none, tension(5.0), tension(5.0)] },
       Case { number: 2, name: "", results: [none, tension(5.0), none] },
     ]))
-    expect extract_bar("--case 1=1 --x 1:2").exit_code == 0
-    expect extract_bar("--case 1=1 --case 2=1 --x 1:2").stdout
+    expect run_extract("--case 1=1 --x 1:2").exit_code == 0
+    expect run_extract("--case 1=1 --case 2=1 --x 1:2").stdout
       .ends_with("may be higher.\nCase 2 has no result for 1 element: 3\n")
   })
 }
@@ -171,23 +154,23 @@ test "each missing result is blamed on its own load case, in the order given" wi
 
     """
   with_bar(() => {
-    write_file("bar.gsr", file_of(elements, [
+    write_file("in.gsr", file_of(elements, [
       Case { number: 1, name: "", results: [none, none, known] },
       Case { number: 2, name: "", results: [known, known, known] },
       Case { number: 3, name: "", results: [known, none, none] },
       Case { number: 4, name: "", results: [none, none, none] },
     ]))
-    expect extract_bar("--case 3=1 --case 1=0 --case 2=1").stdout.ends_with(blame)
+    expect run_extract("--case 3=1 --case 1=0 --case 2=1").stdout.ends_with(blame)
   })
 }
 
 test "a long list of missing results is counted, and cut short" with scenarios {
   elements = List.filled_by(11, at => brick(u32(at), steel_gear, at))
   with_bar(() => {
-    write_file("bar.gsr", file_of(elements, [
+    write_file("in.gsr", file_of(elements, [
       Case { number: 1, name: "", results: elements.map(_ => none) },
     ]))
-    expect extract_bar("--case 1=1").stdout
+    expect run_extract("--case 1=1").stdout
       .ends_with("Case 1 has no result for 11 elements: 0, 1, 2, 3, 4, 5, 6, 7, 8, 9, ...\n")
   })
 }
@@ -195,10 +178,10 @@ test "a long list of missing results is counted, and cut short" with scenarios {
 test "a list of just ten missing results isn't cut short" with scenarios {
   elements = List.filled_by(10, at => brick(u32(at), steel_gear, at))
   with_bar(() => {
-    write_file("bar.gsr", file_of(elements, [
+    write_file("in.gsr", file_of(elements, [
       Case { number: 1, name: "", results: elements.map(_ => none) },
     ]))
-    expect extract_bar("--case 1=1").stdout
+    expect run_extract("--case 1=1").stdout
       .ends_with("Case 1 has no result for 10 elements: 0, 1, 2, 3, 4, 5, 6, 7, 8, 9\n")
   })
 }
@@ -207,10 +190,10 @@ test "one point without a value is reported" with scenarios {
   // The two bricks touch at one corner.
   elements = [brick(1, steel_gear, 0), brick(2, steel_gear, 1, 1, 1)]
   with_bar(() => {
-    write_file("bar.gsr", file_of(elements, [
+    write_file("in.gsr", file_of(elements, [
       Case { number: 1, name: "", results: [tension(5.0), none] },
     ]))
-    outcome = extract_bar("--case 1=1 --x 0:1")
+    outcome = run_extract("--case 1=1 --x 0:1")
     expect outcome.exit_code == 3
     expect outcome.stdout.contains("INCOMPLETE: results are missing for 1 of 8 points.\n")
     expect outcome.stdout.ends_with("Case 1 has no result for 1 element: 2\n")
@@ -219,12 +202,12 @@ test "one point without a value is reported" with scenarios {
 
 test "a request that doesn't fit the file saves nothing" with scenarios {
   with_bar(() => {
-    expect extract_bar("--case 10=1 --case 30=1") == failure("the file has no load case 30")
-    expect extract_bar("--case 10=1 --part 1 --part 9") == failure("the file has no part 9")
-    expect extract_bar("--case 10=1 --material 9") == failure("the file has no material 9")
-    expect extract_bar("--case 10=1 --part 2 --x -5:2")
+    expect run_extract("--case 10=1 --case 30=1") == failure("the file has no load case 30")
+    expect run_extract("--case 10=1 --part 1 --part 9") == failure("the file has no part 9")
+    expect run_extract("--case 10=1 --material 9") == failure("the file has no material 9")
+    expect run_extract("--case 10=1 --part 2 --x -5:2")
       == failure("no element has its center in that region")
-    expect extract_bar("--case 10=1e300")
+    expect run_extract("--case 10=1e300")
       == failure("the factors make the stress at node 1000 too large")
     expect read_file_bytes("cut.gsm") is none
   })
@@ -241,21 +224,21 @@ test "a wrong command line exits with 2" with scenarios {
     "--case 10=1 --x 0:1 --x 3:4",
     "--case 10=1 --top -1",
   )
-  with_bar(() => { expect extract_bar(options).exit_code == 2 })
+  with_bar(() => { expect run_extract(options).exit_code == 2 })
 }
 
 test "the result file is never overwritten" with scenarios {
   with_bar(() => {
-    expect run_command("extract bar.gsr --case 10=1 -o ./bar.gsr")
+    expect run_command("extract in.gsr --case 10=1 -o ./in.gsr")
       == failure("--out would overwrite the result file")
-    expect read_file_bytes("bar.gsr") == bar_file()
+    expect read_file_bytes("in.gsr") == bar_file()
   })
 }
 
 test "another analysis's result file isn't overwritten either" with scenarios {
   with_bar(() => {
     write_file("other.gsr", bar_file())
-    expect run_command("extract bar.gsr --case 10=1 -o other.gsr")
+    expect run_command("extract in.gsr --case 10=1 -o other.gsr")
       == failure("--out would overwrite a result file")
     expect read_file_bytes("other.gsr") == bar_file()
   })
@@ -263,8 +246,8 @@ test "another analysis's result file isn't overwritten either" with scenarios {
 
 test "whatever fails, the model is the old one or the new one" with scenarios {
   with_bar(() => {
-    expect extract_bar("--case 10=1 --part 1").exit_code == 0
-    check_all_or_nothing("extract bar.gsr -o cut.gsm --case 10=2")
+    expect run_extract("--case 10=1 --part 1").exit_code == 0
+    check_all_or_nothing("extract in.gsr -o cut.gsm --case 10=2")
   })
 }
 
@@ -305,7 +288,7 @@ fn solved_again(length: Size, case_numbers: [u32]) -> List<u8> {
 }
 
 test "a file that changes while it's read is refused, and never mixed" with scenarios {
-  command = each("info bar.gsr", "extract bar.gsr -o cut.gsm --case 10=1")
+  command = each("info in.gsr", "extract in.gsr -o cut.gsm --case 10=1")
   newer = each(
     solved_again(4, [5, 10, 20]),
     solved_again(4, [10, 20]),
@@ -318,15 +301,15 @@ test "a file that changes while it's read is refused, and never mixed" with scen
   with_bar(() => {
     write_file("cut.gsm", earlier_model)
     of_older = (run_command(command), read_file_bytes("cut.gsm"))
-    write_file("bar.gsr", newer)
+    write_file("in.gsr", newer)
     of_newer = (run_command(command), read_file_bytes("cut.gsm"))
-    refused = (failure("\"bar.gsr\": it has changed since it was read"), some(earlier_model))
+    refused = (failure("\"in.gsr\": it has changed since it was read"), some(earlier_model))
 
     var outcomes = List<(CommandResult, List<u8>?)>()
     for operation in 1..=max_operations {
-      write_file("bar.gsr", bar_file())
+      write_file("in.gsr", bar_file())
       write_file("cut.gsm", earlier_model)
-      outcome = run_with_write(command, operation, "bar.gsr", newer, keeps_time)
+      outcome = run_with_write(command, operation, "in.gsr", newer, keeps_time)
       outcomes.push((outcome, read_file_bytes("cut.gsm")))
     }
 
@@ -338,97 +321,29 @@ test "a file that changes while it's read is refused, and never mixed" with scen
 
 test "a change that keeps the file's size and modification time is refused too" with scenarios {
   during_reading = 12
-  command = "extract bar.gsr -o cut.gsm --case 10=1"
+  command = "extract in.gsr -o cut.gsm --case 10=1"
   with_bar(() => {
     newer = solved_again(4, [10, 20])
-    expect run_with_write(command, during_reading, "bar.gsr", newer, keeps_time: true)
-      == failure("\"bar.gsr\": it has changed since it was read")
+    expect run_with_write(command, during_reading, "in.gsr", newer, keeps_time: true)
+      == failure("\"in.gsr\": it has changed since it was read")
   })
 }
 
 test "a result file that takes the output's name during the reading is kept" with scenarios {
-  command = "extract bar.gsr -o cut.gsm --case 10=1"
+  command = "extract in.gsr -o cut.gsm --case 10=1"
   arrival = each(bar_file(), solved_again(3, [1]), copy bar_file()[..20])
   with_bar(() => {
     undisturbed = run_command(command)
     for operation in 1..=max_operations {
       // The reading is over once a change to the input makes no difference.
       write_file("cut.gsm", "an earlier model")
-      if run_with_write(command, operation, "bar.gsr", "") == undisturbed { return }
+      if run_with_write(command, operation, "in.gsr", "") == undisturbed { return }
 
-      write_file("bar.gsr", bar_file())
+      write_file("in.gsr", bar_file())
       expect run_with_write(command, operation, "cut.gsm", arrival)
         == failure("--out would overwrite a result file")
       expect read_file_bytes("cut.gsm") == arrival
     }
-  })
-}
-
-fn shown(name: Str) -> List<Text> {
-  run_command("show cut.gsm {name}").stdout.lines().map(line => copy line)
-}
-
-test "show prints a model's tables, with the original numbers" with scenarios {
-  with_bar(() => {
-    expect extract_bar("--case 10=1 --case 20=-0.5 --x 2:3").exit_code == 3
-    expect shown("points")[..3] == [
-      "point,node,part,material,x,y,z,xx,yy,zz,xy,yz,zx,von_mises",
-      "0,1200,2,1,2,0,0,38,0,0,0,0,0,38",
-      "1,1300,2,1,3,0,0,NaN,NaN,NaN,NaN,NaN,NaN,NaN",
-    ]
-    expect shown("elements") == [
-      "element,part,material,points,nodes",
-      "903,2,1,0 1 2 3 4 5 6 7,1200 1300 1310 1210 1201 1301 1311 1211",
-    ]
-    expect shown("faces") == [
-      "element,kind,points,nodes",
-      "903,surface,0 3 2 1,1200 1210 1310 1300",
-      "903,surface,4 5 6 7,1201 1301 1311 1211",
-      "903,surface,0 1 5 4,1200 1300 1301 1201",
-      "903,cut,1 2 6 5,1300 1310 1311 1301",
-      "903,surface,2 3 7 6,1310 1210 1211 1311",
-      "903,cut,3 0 4 7,1210 1200 1201 1211",
-    ]
-    expect shown("loads") == ["case,factor,name", "10,1,torque", "20,-0.5,press fit"]
-    expect run_command("show bar.gsr points")
-      == failure("that file isn't a model that extract saved, or it's damaged")
-  })
-}
-
-test "positions are printed in full, each under its own axis" with scenarios {
-  var contents =
-    file_of([brick(1, steel_gear, 0)], [Case { number: 1, name: "", results: [tension(5.0)] }])
-  for axis, value in [F32(-0.12345678), F32(-2345.6787), F32(-3.456789e-9)] {
-    contents.store_le32(24 + 4 * axis, value.bits())  // These are the first node's.
-  }
-
-  with_bar(() => {
-    write_file("bar.gsr", contents)
-    expect run_command("info bar.gsr").stdout.lines()[1..4]
-      == ["x from -0.12345678 to 1", "y from -2345.6787 to 1", "z from -3.456789e-9 to 1"]
-    expect extract_bar("--case 1=1").exit_code == 0
-    expect shown("points")[1] == "0,1000,1,1,-0.12345678,-2345.6787,-3.456789e-9,5,0,0,0,0,0,5"
-  })
-}
-
-test "a load case's name can't add lines to the output, or control the terminal" with scenarios {
-  load_case = Case { number: 1, name: "a\u{1b}[2J\nb,c", results: [tension(5.0)] }
-  with_bar(() => {
-    write_file("bar.gsr", file_of([brick(1, steel_gear, 0)], [load_case]))
-    safe = "a\u{fffd}[2J\u{fffd}b,c"
-    expect run_command("info bar.gsr").stdout.ends_with("   1  {safe}\n")
-    expect extract_bar("--case 1=1").stdout.contains("Loads: 1 * case 1 ({safe})\n")
-    expect shown("loads") == ["case,factor,name", "1,1,\"{safe}\""]
-  })
-}
-
-test "a spreadsheet doesn't run a load case's name as a formula" with scenarios {
-  name = each("=1+2", "-Z gravity", "+Y braking", "@SUM(A1)")
-  load_case = Case { number: 1, name, results: [tension(5.0)] }
-  with_bar(() => {
-    write_file("bar.gsr", file_of([brick(1, steel_gear, 0)], [load_case]))
-    expect extract_bar("--case 1=-1.5e-9").exit_code == 0
-    expect csv.rows(run_command("show cut.gsm loads").stdout, ',')[1] == ["1", "-1.5e-9", "'{name}"]
   })
 }
 
@@ -445,8 +360,8 @@ test "one tooth can be cut from the sample gear" with scenarios {
 
 test "a sample never replaces a file" with scenarios {
   with_bar(() => {
-    expect run_command("sample -o bar.gsr") == failure("\"bar.gsr\": it already exists")
-    expect read_file_bytes("bar.gsr") == bar_file()
+    expect run_command("sample -o in.gsr") == failure("\"in.gsr\": it already exists")
+    expect read_file_bytes("in.gsr") == bar_file()
   })
 }
 
@@ -576,8 +491,8 @@ test "peaks notes cuts and missing values, and always warns of the missing ones"
        2     85    91     1         1  40  0  0     4  cut,missing
     """
   with_bar(() => {
-    write_file("bar.gsr", pulled_bar())
-    outcome = extract_bar("--case 1=1 --x 32:40 --top 1")
+    write_file("in.gsr", pulled_bar())
+    outcome = run_extract("--case 1=1 --x 32:40 --top 1")
     expect outcome.exit_code == 3 and outcome.stdout == extracted
     expect run_command("peaks cut.gsm --by tension") == incomplete(by_tension)
     expect run_command("peaks cut.gsm --by shear --drop 20.5 --top 2") == incomplete(by_shear)
@@ -599,18 +514,18 @@ test "peaks exits with 2 for a wrong option" with scenarios {
     "-o other.gsm",
   )
   with_bar(() => {
-    expect extract_bar("--case 10=1").exit_code == 0
+    expect run_extract("--case 10=1").exit_code == 0
     expect run_command("peaks cut.gsm {options}").exit_code == 2
   })
 }
 
 test "peaks refuses what show refuses, in the same words" with scenarios {
   with_bar(() => {
-    expect extract_bar("--case 10=1").exit_code == 0
+    expect run_extract("--case 10=1").exit_code == 0
     saved = read_file_bytes("cut.gsm") else panic("it was just saved")
     write_file("short.gsm", saved[..saved.size - 1])
     write_file("empty.gsm", "")
-    for name in ["bar.gsr", "short.gsm", "empty.gsm", "gone.gsm"] {
+    for name in ["in.gsr", "short.gsm", "empty.gsm", "gone.gsm"] {
       refused = run_command("peaks {name}")
       expect refused.exit_code == 1 and refused == run_command("show {name} points")
     }
@@ -792,10 +707,10 @@ test "a material passes at exactly its allowed stress, or with no stress at all"
 
     """
   with_bar(() => {
-    write_file("bar.gsr", file_of(elements, [
+    write_file("in.gsr", file_of(elements, [
       Case { number: 1, name: "pull", results: [tension(128.0), tension(160.0), tension(0.0)] },
     ]))
-    expect extract_bar("--case 1=1 --top 0").stdout
+    expect run_extract("--case 1=1 --top 0").stdout
       == "Region: 3 elements, 24 points, 14 outer faces (0 cut)\nLoads: 1 * case 1 (pull)\n"
     expect run_command("peaks cut.gsm --allow 2=0.5 --allow 1=160") == CommandResult { stdout }
     expect run_command("peaks cut.gsm --by compression --allow 1=1234567.8").stdout
@@ -811,8 +726,8 @@ test "a material with missing values can fail but not pass, and the warning stay
   command = "peaks cut.gsm --top 0"
   undecided = "Material 1: highest 200, allowed 250, INCOMPLETE"
   with_bar(() => {
-    write_file("bar.gsr", pulled_bar())
-    expect extract_bar("--case 1=1 --x 32:40").exit_code == 3
+    write_file("in.gsr", pulled_bar())
+    expect run_extract("--case 1=1 --x 32:40").exit_code == 3
     expect run_command("{command} --allow 1=250") == incomplete("Peaks: 4\n\n{undecided}")
     expect run_command("{command} --allow 1=150")
       == with_failure(incomplete("Peaks: 4\n\nMaterial 1: highest 200, allowed 150, FAIL"))
@@ -828,8 +743,8 @@ test "a material with missing values can fail but not pass, and the warning stay
 
 test "a material with no values has no highest stress" with scenarios {
   with_bar(() => {
-    write_file("bar.gsr", pulled_bar())
-    expect extract_bar("--case 1=1 --x 38:39").exit_code == 3
+    write_file("in.gsr", pulled_bar())
+    expect run_extract("--case 1=1 --x 38:39").exit_code == 3
     outcome = run_command("peaks cut.gsm --allow 1=250")
     expect outcome.exit_code == 3
     expect outcome.stdout.lines()[..3]
@@ -858,7 +773,7 @@ test "a wrong allowable exits with 2, and prints no report" with scenarios {
     "1=700 --allow 2=5 --allow 01=700",
   )
   with_bar(() => {
-    expect extract_bar("--case 10=1").exit_code == 0
+    expect run_extract("--case 10=1").exit_code == 0
     outcome = run_command("peaks cut.gsm --allow {value}")
     expect outcome.exit_code == 2 and outcome.stdout.is_empty()
     expect outcome.stderr.starts_with("gearcut: --allow")
@@ -926,10 +841,10 @@ test "the load case that a solver finished can be used, though it stopped early"
   results: List<Stress?> = [none, tension(128.0), tension(160.0), tension(200.0)]
   torque = Case { number: 1, name: "torque", results }
   with_bar(() => {
-    write_file("bar.gsr", file_of(short_bar(), [torque, unwritten_case(), unwritten_case()]))
-    expect run_command("info bar.gsr") == CommandResult { stdout: listed }
-    expect extract_bar("--case 0=1") == failure("the file has no load case 0")
-    expect extract_bar("--case 1=1 --x 32:35 --top 1") == CommandResult {
+    write_file("in.gsr", file_of(short_bar(), [torque, unwritten_case(), unwritten_case()]))
+    expect run_command("info in.gsr") == CommandResult { stdout: listed }
+    expect run_extract("--case 0=1") == failure("the file has no load case 0")
+    expect run_extract("--case 1=1 --x 32:35 --top 1") == CommandResult {
       exit_code: 3,
       stdout: extracted,
       stderr: "gearcut: the model was saved, but some results are missing\n",
@@ -963,10 +878,10 @@ test "load cases that were never written change no answer, wherever they are" wi
       == info_of(file_of(short_bar(), written)).stdout + note
 
     for options in ["--case 0=1", "--case 3=1", "--case 7=1", "--case 3=-2 --case 7=1"] {
-      write_file("bar.gsr", file_of(short_bar(), written))
-      expected = (extract_bar(options), read_file_bytes("cut.gsm"))
-      write_file("bar.gsr", file_of(short_bar(), cases))
-      expect (extract_bar(options), read_file_bytes("cut.gsm")) == expected
+      write_file("in.gsr", file_of(short_bar(), written))
+      expected = (run_extract(options), read_file_bytes("cut.gsm"))
+      write_file("in.gsr", file_of(short_bar(), cases))
+      expect (run_extract(options), read_file_bytes("cut.gsm")) == expected
     }
   })
 }
