@@ -80,3 +80,10 @@ pub fn bar_file() -> List<u8> {
     },
   ])
 }
+
+// A file that a solver might write over the bar.
+pub fn solved_again(length: Size, case_numbers: [u32]) -> List<u8> {
+  elements = List.filled_by(length, at => brick(u32(10 + at), steel_gear, at))
+  results: List<Stress?> = elements.map(_ => tension(7.0))
+  file_of(elements, case_numbers.map(number => Case { number, name: "new", results }))
+}
