@@ -87,3 +87,24 @@ pub fn solved_again(length: Size, case_numbers: [u32]) -> List<u8> {
   results: List<Stress?> = elements.map(_ => tension(7.0))
   file_of(elements, case_numbers.map(number => Case { number, name: "new", results }))
 }
+
+// A row of bricks along x from 32, with one for each group. They're numbered from 1, and each is 1
+// long, 2 wide and 2 high.
+pub fn brick_row(groups: [Group]) -> List<Element> {
+  List.filled_by(groups.size, at => Element {
+    number: ElementNumber(u32(at + 1)),
+    group: groups[at],
+    corners: cross_section(at) + cross_section(at + 1),
+  })
+}
+
+// The nodes at x = 32 are 11 to 14, those at x = 33 are 21 to 24, and so on.
+fn cross_section(at: Int) -> List<Node> {
+  var nodes = List<Node>()
+  for corner, (y, z) in [(0, 0), (2, 0), (2, 2), (0, 2)] {
+    position = Position { x: F32(32 + at), y: F32(y), z: F32(z) }
+    nodes.push(Node { number: NodeNumber(u32(11 + 10 * at + corner)), position })
+  }
+
+  nodes
+}
