@@ -1,16 +1,9 @@
-// These tests run the real main on a simulated machine.
-import server/scenarios {
-  CommandResult, check_all_or_nothing, read_file_bytes, run_command, write_file,
-}
-import codec
+// Runs the real main on a simulated machine, for the tests in end_to_end/. That folder has a file
+// for each command, and one for each kind of file that more than one command reads.
 import file_details
 import sim
-import ./fixtures {
-  Case, bar_file, brick, brick_row, bronze_gear, file_of, solved_again, steel_gear, steel_shaft,
-  tension,
-}
-import ./mesh { Element, ElementNumber, Node, NodeNumber, Position }
-import ./stress { Stress }
+import server/scenarios { CommandResult, run_command, write_file }
+import ./fixtures { bar_file }
 
 // The machine has no files.
 pub fn with_gearcut(scene: fn()) { scenarios.run(main, autostart: false, scene) }
@@ -32,6 +25,13 @@ pub fn run_extract(options: Str) -> CommandResult {
   run_command("extract in.gsr -o cut.gsm {options}")
 }
 
+// Makes the sample gear, and saves README.md's tooth as tooth.gsm.
+pub fn extract_tooth(options: Str = "") -> CommandResult {
+  expect run_command("sample -o gear.gsr") == CommandResult {}
+  tooth = "--part 2 --angle -7.5:7.5 --case 1=1.5 --case 2=1"
+  run_command("extract gear.gsr -o tooth.gsm {tooth} {options}")
+}
+
 // The lines of one table of the model that `run_extract` saved.
 pub fn shown(name: Str) -> List<Text> {
   run_command("show cut.gsm {name}").stdout.lines().map(line => copy line)
@@ -43,6 +43,12 @@ pub fn failure(message: Str) -> CommandResult {
 
 pub fn not_a_model() -> CommandResult {
   failure("that file isn't a model that extract saved, or it's damaged")
+}
+
+pub const above_allowed = "gearcut: a stress is above what's allowed\n"
+
+pub fn cut_line(material: u32) -> Text {
+  "CUT: material {material} is highest on a cut face, and may be higher beyond it."
 }
 
 // More file operations than any command here makes.
@@ -72,377 +78,4 @@ pub fn run_with_write(
 
   if operation == max_operations { expect written is none }
   outcome
-}
-
-pub fn cut_line(material: u32) -> Text {
-  "CUT: material {material} is highest on a cut face, and may be higher beyond it."
-}
-
-test "peaks lists each side of the sample tooth's root once" with scenarios {
-  by_mises = """
-    Peaks: 3
-
-    Rank  Von Mises    Node  Part  Material        x         y   z  Zone  Notes
-       1    646.136  100231     2         3  42.9079  -2.81233  20     3      -
-       2     610.96  100595     2         3  42.9079   2.81233  20     3      -
-       3    67.9246  100217     2         2  38.9165  -2.55072  20     6      -
-
-    """
-  by_compression = """
-    Peaks: 2
-
-    Rank  Compression    Node  Part  Material        x         y   z  Zone  Notes
-       1       721.79  100231     2         3  42.9079  -2.81233  20    59      -
-       2      63.8441  100217     2         2  38.9165  -2.55072  20    47    cut
-
-    """
-  extracted = """
-    Region: 336 elements, 588 points, 328 outer faces (96 cut)
-    Loads: 1.5 * case 1 (tooth load) + 1 * case 2 (press fit)
-
-    Rank  Von Mises    Node  Part  Material        x         y        z
-       1    646.136  100231     2         3  42.9079  -2.81233       20
-       2    628.194  100230     2         3  42.9079  -2.81233  16.6667
-       3     610.96  100595     2         3  42.9079   2.81233       20
-
-    """
-  tooth = "--part 2 --angle -7.5:7.5 --case 1=1.5 --case 2=1 --top 3"
-  with_bar(() => {
-    expect run_command("sample -o gear.gsr") == CommandResult {}
-    expect run_command("extract gear.gsr -o tooth.gsm {tooth}")
-      == CommandResult { stdout: extracted }
-    expect run_command("peaks tooth.gsm") == CommandResult { stdout: by_mises }
-    expect run_command("peaks tooth.gsm --by compression --drop 50")
-      == CommandResult { stdout: by_compression }
-  })
-}
-
-// Nine bricks along x from 32 to 41. The first has its own material, and the seventh has no result.
-fn pulled_bar() -> List<u8> {
-  elements = brick_row(List.filled_by(9, at => if at == 0 { bronze_gear } else { steel_gear }))
-  var results: List<Stress?> = [Stress.of([128.0, 128.0, 128.0, 32.0, 32.0, 32.0])]
-  for pull in [200.0, 200.0, 128.0, 180.0, 180.0] { results.push(tension(pull)) }
-  results.append([none, tension(170.0), tension(170.0)])
-  file_of(elements, [Case { number: 1, name: "pull", results }])
-}
-
-// What peaks gives for the pulled bar, whose report always ends with the warning.
-fn incomplete(beginning: Str) -> CommandResult {
-  stdout = """
-    {beginning}
-
-    INCOMPLETE: results are missing for 8 of 40 points.
-    They have no value and aren't ranked, so the true peak may be higher.
-
-    """
-  CommandResult { exit_code: 3, stdout, stderr: "gearcut: some results are missing\n" }
-}
-
-test "peaks notes cuts and missing values, and always warns of the missing ones" with scenarios {
-  extracted = """
-    Region: 8 elements, 40 points, 34 outer faces (1 cut)
-    Loads: 1 * case 1 (pull)
-
-    Rank  Von Mises  Node  Part  Material   x  y  z
-       1        200    21     1         1  33  0  0
-
-    INCOMPLETE: results are missing for 8 of 40 points.
-    They have no value and aren't ranked, so the true peak may be higher.
-    Case 1 has no result for 1 element: 7
-
-    """
-  by_tension = """
-    Peaks: 4
-
-    Rank  Tension  Node  Part  Material   x  y  z  Zone        Notes
-       1      200    21     1         1  33  0  0     8            -
-       2      192    11     1         2  32  0  0     8            -
-       3      180    61     1         1  37  0  0     4      missing
-       4      170    91     1         1  40  0  0     4  cut,missing
-    """
-  by_shear = """
-    Peaks: 3
-
-    Rank  Shear  Node  Part  Material   x  y  z  Zone        Notes
-       1    100    21     1         1  33  0  0    12            -
-       2     85    91     1         1  40  0  0     4  cut,missing
-    """
-  with_bar(() => {
-    write_file("in.gsr", pulled_bar())
-    outcome = run_extract("--case 1=1 --x 32:40 --top 1")
-    expect outcome.exit_code == 3 and outcome.stdout == extracted
-    expect run_command("peaks cut.gsm --by tension") == incomplete(by_tension)
-    expect run_command("peaks cut.gsm --by shear --drop 20.5 --top 2") == incomplete(by_shear)
-    expect run_command("peaks cut.gsm --by compression") == incomplete("Peaks: 0")
-    expect run_command("peaks cut.gsm --top 0") == incomplete("Peaks: 4")
-  })
-}
-
-test "peaks exits with 2 for a wrong option" with scenarios {
-  options = each(
-    "--by stress",
-    "--by shear --by tension",
-    "--drop -1",
-    "--drop 100.1",
-    "--drop nan",
-    "--drop 10%",
-    "--top -1",
-    "--top 1.5",
-    "-o other.gsm",
-  )
-  with_bar(() => {
-    expect run_extract("--case 10=1").exit_code == 0
-    expect run_command("peaks cut.gsm {options}").exit_code == 2
-  })
-}
-
-test "peaks refuses what show refuses, in the same words" with scenarios {
-  with_bar(() => {
-    expect run_extract("--case 10=1").exit_code == 0
-    saved = read_file_bytes("cut.gsm") else panic("it was just saved")
-    write_file("short.gsm", saved[..saved.size - 1])
-    write_file("empty.gsm", "")
-    for name in ["in.gsr", "short.gsm", "empty.gsm", "gone.gsm"] {
-      refused = run_command("peaks {name}")
-      expect refused.exit_code == 1 and refused == run_command("show {name} points")
-    }
-  })
-}
-
-// One tetrahedron, as extract saved it before models had a checksum.
-fn unchecked_model() -> List<u8> {
-  text = """
-    R0VBUkNVVDGEGlAFbVBzU9uhAj0rKa+C3zB2a0RwdWxsAeIAAAAAAAD4P6EDNUGraXZrgoQCbEoDAUQAAQIDB6QD
-    UDurabTLwKXXQwACAQDApddDAAEDAMCV20MBAgMAwKXXQwIAAwCkAzVB92bM/4KEAmxKAwGGuScSrCitDtio89X8
-    4gAAAAAAAAAA4gAAAAAAAAAA4gAAAAAAAAAA4gAAAAAAwGJA4gAAAAAAAAAA4gAAAAAAAAAAgnZrRd0Lg6Gsi634
-    suEAAAAA4QAAAADhAAAAAIKEAmxKAwGGuScSrCitDtio89X84gAAAAAAAAAA4gAAAAAAAAAA4gAAAAAAAAAA4gAA
-    AAAAAF5A4gAAAAAAAAAA4gAAAAAAAAAAgnZrRd0Mg6Gsi634suEAAAAA4QAAgD/hAAAAAIKEAmxKAwGGuScSrCit
-    Dtio89X84gAAAAAAAAAA4gAAAAAAAAAA4gAAAAAAAAAA4gAAAAAAAF5A4gAAAAAAAAAA4gAAAAAAAAAAgnZrRd0N
-    g6Gsi634suEAAAAA4QAAAADhAACAP4KEAmxKAwGGuScSrCitDtio89X84gAAAAAAAAAA4gAAAAAAAAAA4gAAAAAA
-    AAAA4gAAAAAAAF5A4gAAAAAAAAAA4gAAAAAAAAAAgnZrRd0Og6Gsi634suEAAIA/4QAAAADhAAAAAA==
-    """
-  codec.from_base64(text.replace("\n", "")) else panic("it's valid base64")
-}
-
-test "a model from before there were checksums gives the answers that it gave then" with scenarios {
-  stdout = """
-    Peaks: 1
-
-    Rank  Von Mises  Node  Part  Material  x  y  z  Zone  Notes
-       1        150    11     1         3  0  0  0     1      -
-
-    Material 3: highest 150, allowed 140, FAIL
-
-    """
-  with_bar(() => {
-    write_file("cut.gsm", unchecked_model())
-    expect run_command("peaks cut.gsm --allow 3=140")
-      == CommandResult { exit_code: 4, stdout, stderr: above_allowed }
-    expect shown("points")[1..] == [
-      "0,11,1,3,0,0,0,150,0,0,0,0,0,150",
-      "1,12,1,3,1,0,0,120,0,0,0,0,0,120",
-      "2,13,1,3,0,1,0,120,0,0,0,0,0,120",
-      "3,14,1,3,0,0,1,120,0,0,0,0,0,120",
-    ]
-    expect shown("elements")[1..] == ["7,1,3,0 1 2 3,11 12 13 14"]
-    expect shown("faces")[1..] == [
-      "7,surface,0 2 1,11 13 12",
-      "7,surface,0 1 3,11 12 14",
-      "7,cut,1 2 3,12 13 14",
-      "7,surface,2 0 3,13 11 14",
-    ]
-    expect shown("loads")[1..] == ["1,1.5,pull"]
-  })
-}
-
-test "peaks refuses a model with a stress that isn't a number" with scenarios {
-  member = mesh.Member { element: brick(1, steel_gear, 0), stress: tension(F64.nan()) }
-  with_bar(() => {
-    write_file("cut.gsm", compact.build([], [member]).encode())
-    expect run_command("peaks cut.gsm")
-      == failure("that file isn't a model that extract saved, or it's damaged")
-  })
-}
-
-const above_allowed = "gearcut: a stress is above what's allowed\n"
-
-test "peaks judges the sample tooth's materials, whatever it lists" with scenarios {
-  with_table = """
-    Peaks: 2
-
-    Rank  Tension    Node  Part  Material        x        y   z  Zone  Notes
-       1  691.992  100595     2         3  42.9079  2.81233  20     3      -
-
-    Material 3: highest 691.992, allowed 700, PASS
-    Material 2: highest 33.539, allowed 30, FAIL
-
-    """
-  without_table = """
-    Peaks: 2
-
-    Material 2: highest 33.539, allowed 40.5, PASS
-    Material 3: highest 691.992, allowed 691.992, FAIL
-
-    """
-  tooth = "--part 2 --angle -7.5:7.5 --case 1=1.5 --case 2=1"
-  by_tension = "peaks tooth.gsm --by tension"
-  with_bar(() => {
-    expect run_command("sample -o gear.gsr") == CommandResult {}
-    expect run_command("extract gear.gsr -o tooth.gsm {tooth}").exit_code == 0
-    expect run_command("{by_tension} --top 1 --allow 3=700 --allow 2=30")
-      == CommandResult { exit_code: 4, stdout: with_table, stderr: above_allowed }
-    expect run_command("{by_tension} --drop 100 --top 0 --allow 2=40.5 --allow 3=691.992")
-      == CommandResult { exit_code: 4, stdout: without_table, stderr: above_allowed }
-
-    // The result file has material 1, but the tooth doesn't.
-    expect run_command("peaks tooth.gsm --allow 3=700 --allow 1=200")
-      == failure("the model has no material 1")
-  })
-}
-
-test "one flipped bit in a model doesn't turn a failure into a pass" with scenarios {
-  tooth = "--part 2 --angle -7.5:7.5 --case 1=1.5 --case 2=1"
-  command = "peaks tooth.gsm --by tension --allow 3=680"
-  refused = failure("that file isn't a model that extract saved, or it's damaged")
-  with_bar(() => {
-    expect run_command("sample -o gear.gsr") == CommandResult {}
-    expect run_command("extract gear.gsr -o tooth.gsm {tooth}").exit_code == 0
-    expect run_command(command).exit_code == 4
-
-    var saved = read_file_bytes("tooth.gsm") else panic("it was just saved")
-    model = compact.decode(saved) else panic("it isn't damaged yet")
-    worst = model.points.first_where(point => point.node.number == NodeNumber(100595))?.stress
-      else panic("that's the tooth's peak")
-    xx_at = saved.find_bytes(worst.xx.bits().le_bytes()) else panic("a float is saved as its bits")
-    saved[xx_at + 7] ^= 0x40  // This is the top bit of its exponent.
-    write_file("tooth.gsm", saved)
-    expect run_command(command) == refused
-    expect run_command("show tooth.gsm points") == refused
-  })
-}
-
-test "a material that doesn't fail is noted if it's highest on a cut face" with scenarios {
-  extracted = """
-    Region: 168 elements, 336 points, 220 outer faces (104 cut)
-    Loads: 1.5 * case 1 (tooth load) + 1 * case 2 (press fit)
-
-    """
-  both_pass = """
-    Peaks: 2
-
-    Material 3: highest 591.008, allowed 650, PASS
-    Material 2: highest 31.6814, allowed 40, PASS
-
-    CUT: material 3 is highest on a cut face, and may be higher beyond it.
-    CUT: material 2 is highest on a cut face, and may be higher beyond it.
-
-    """
-  one_fails = """
-    Peaks: 2
-
-    Rank  Tension    Node  Part  Material        x        y   z  Zone  Notes
-       1  591.008  100592     2         3  42.9079  2.81233  10     2    cut
-
-    Material 3: highest 591.008, allowed 500, FAIL
-    Material 2: highest 31.6814, allowed 40, PASS
-
-    {cut_line(2)}
-
-    """
-  half = "--part 2 --angle -7.5:7.5 --z 0:10 --case 1=1.5 --case 2=1 --top 0"
-  with_bar(() => {
-    expect run_command("sample -o gear.gsr") == CommandResult {}
-    expect run_command("extract gear.gsr -o half.gsm {half}") == CommandResult { stdout: extracted }
-    expect run_command("peaks half.gsm --by tension --top 0 --allow 3=650 --allow 2=40")
-      == CommandResult { stdout: both_pass }
-    expect run_command("peaks half.gsm --by tension --top 1 --allow 3=500 --allow 2=40")
-      == CommandResult { exit_code: 4, stdout: one_fails, stderr: above_allowed }
-  })
-}
-
-test "a material passes at exactly its allowed stress, or with no stress at all" with scenarios {
-  elements = brick_row([steel_gear, steel_shaft, mesh.Group { part: 2, material: 2 }])
-  stdout = """
-    Peaks: 2
-
-    Rank  Von Mises  Node  Part  Material   x  y  z  Zone  Notes
-       1        160    21     2         1  33  0  0     8      -
-       2        128    11     1         1  32  0  0     8      -
-
-    Material 2: highest 0, allowed 0.5, PASS
-    Material 1: highest 160, allowed 160, PASS
-
-    """
-  with_bar(() => {
-    write_file("in.gsr", file_of(elements, [
-      Case { number: 1, name: "pull", results: [tension(128.0), tension(160.0), tension(0.0)] },
-    ]))
-    expect run_extract("--case 1=1 --top 0").stdout
-      == "Region: 3 elements, 24 points, 14 outer faces (0 cut)\nLoads: 1 * case 1 (pull)\n"
-    expect run_command("peaks cut.gsm --allow 2=0.5 --allow 1=160") == CommandResult { stdout }
-    expect run_command("peaks cut.gsm --by compression --allow 1=1234567.8").stdout
-      == "Peaks: 0\n\nMaterial 1: highest 0, allowed 1.23457e+06, PASS\n"
-  })
-}
-
-fn with_failure(outcome: CommandResult) -> CommandResult {
-  CommandResult { ..outcome, exit_code: 4, stderr: outcome.stderr + above_allowed }
-}
-
-test "a material with missing values can fail but not pass, and the warning stays" with scenarios {
-  command = "peaks cut.gsm --top 0"
-  undecided = "Material 1: highest 200, allowed 250, INCOMPLETE"
-  with_bar(() => {
-    write_file("in.gsr", pulled_bar())
-    expect run_extract("--case 1=1 --x 32:40").exit_code == 3
-    expect run_command("{command} --allow 1=250") == incomplete("Peaks: 4\n\n{undecided}")
-    expect run_command("{command} --allow 1=150")
-      == with_failure(incomplete("Peaks: 4\n\nMaterial 1: highest 200, allowed 150, FAIL"))
-
-    // Material 2 has all of its values.
-    expect run_command("{command} --allow 2=100")
-      == incomplete("Peaks: 4\n\nMaterial 2: highest 96, allowed 100, PASS")
-    expect run_command("{command} --allow 2=90 --allow 1=250") == with_failure(
-      incomplete("Peaks: 4\n\nMaterial 2: highest 96, allowed 90, FAIL\n{undecided}")
-    )
-  })
-}
-
-test "a material with no values has no highest stress" with scenarios {
-  with_bar(() => {
-    write_file("in.gsr", pulled_bar())
-    expect run_extract("--case 1=1 --x 38:39").exit_code == 3
-    outcome = run_command("peaks cut.gsm --allow 1=250")
-    expect outcome.exit_code == 3
-    expect outcome.stdout.lines()[..3]
-      == ["Peaks: 0", "", "Material 1: highest NaN, allowed 250, INCOMPLETE"]
-  })
-}
-
-test "a wrong allowable exits with 2, and prints no report" with scenarios {
-  value = each(
-    "1",
-    "1=",
-    "=5",
-    "steel=5",
-    "1.0=5",
-    "4294967297=5",
-    "1=5=6",
-    "1=5MPa",
-    "1=0",
-    "1=-0",
-    "1=-5",
-    "1=1e-999",
-    "1=1e999",
-    "1=inf",
-    "1=nan",
-    "1=700 --allow 1=800",
-    "1=700 --allow 2=5 --allow 01=700",
-  )
-  with_bar(() => {
-    expect run_extract("--case 10=1").exit_code == 0
-    outcome = run_command("peaks cut.gsm --allow {value}")
-    expect outcome.exit_code == 2 and outcome.stdout.is_empty()
-    expect outcome.stderr.starts_with("gearcut: --allow")
-  })
 }
