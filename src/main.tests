@@ -45,6 +45,7 @@ pub fn not_a_model() -> CommandResult {
   failure("that file isn't a model that extract saved, or it's damaged")
 }
 
+pub const saved_incomplete = "gearcut: the model was saved, but some results are missing\n"
 pub const above_allowed = "gearcut: a stress is above what's allowed\n"
 
 pub fn cut_line(material: u32) -> Text {

@@ -2,8 +2,8 @@
 import server/scenarios { CommandResult, read_file_bytes, run_command, write_file }
 import ../fixtures { Case, bar_file, brick, brick_row, file_of, solved_again, steel_gear, tension }
 import ../main {
-  cut_line, failure, info_of, max_operations, run_extract, run_with_write, with_bar, with_gearcut,
-  with_results,
+  cut_line, failure, info_of, max_operations, run_extract, run_with_write, saved_incomplete,
+  with_bar, with_gearcut, with_results,
 }
 import ../mesh { Element }
 import ../stress { Stress }
@@ -157,11 +157,8 @@ test "the load case that a solver finished can be used, though it stopped early"
   with_results(file_of(short_bar(), [torque, unwritten_case(), unwritten_case()]), () => {
     expect run_command("info in.gsr") == CommandResult { stdout: listed }
     expect run_extract("--case 0=1") == failure("the file has no load case 0")
-    expect run_extract("--case 1=1 --x 32:35 --top 1") == CommandResult {
-      exit_code: 3,
-      stdout: extracted,
-      stderr: "gearcut: the model was saved, but some results are missing\n",
-    }
+    expect run_extract("--case 1=1 --x 32:35 --top 1")
+      == CommandResult { exit_code: 3, stdout: extracted, stderr: saved_incomplete }
 
     expect run_command("peaks cut.gsm --allow 1=190") == CommandResult {
       exit_code: 3,
