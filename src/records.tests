@@ -11,12 +11,13 @@ fn node_table() -> List<Node> {
   })
 }
 
-const steel_gear = Group { part: 3, material: 40 }
+// The part and the material differ, so that a swap of the two would show.
+const uneven_group = Group { part: 3, material: 40 }
 const element_7 = ElementNumber(7)
 
 fn element_with(corner_rows: [u32]) -> Element {
   read_element(
-    written((edit out) => put_element(edit out, element_7, steel_gear, corner_rows)),
+    written((edit out) => put_element(edit out, element_7, uneven_group, corner_rows)),
     node_table(),
   )
 }
@@ -39,7 +40,7 @@ test "a coordinate has to be finite" {
 test "an element's corners are rows of the node table" {
   nodes = node_table()
   corners: List<Node> = [nodes[7], nodes[0], nodes[2], nodes[5]]
-  expect element_with([7, 0, 2, 5]) == Element { number: element_7, group: steel_gear, corners }
+  expect element_with([7, 0, 2, 5]) == Element { number: element_7, group: uneven_group, corners }
 }
 
 test "an element that isn't a solid is refused" {

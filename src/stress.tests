@@ -1,4 +1,4 @@
-fn tension(xx: F64) -> Stress { Stress { ..zero, xx } }
+import ./fixtures { tension }
 
 test "von Mises stress has its textbook values" {
   expect tension(each(250.0, -250.0)).von_mises() == 250.0

@@ -58,7 +58,7 @@ test "ties go by node, then part, then material, and a zone stays in its group" 
     == [(3, [0, 3]), (2, [2]), (1, [1])]
 }
 
-// The ticket's definition, word for word.
+// A zone as README.md defines it, found in the plainest way.
 fn plain_zone(model: Model, levels: [Int?], percent: Int, center: Size, top: Int) -> List<Size> {
   var zone: List<Size> = [center]
   for _ in levels {
