@@ -1,8 +1,8 @@
 // Checks each material's highest stress against what the designer allows it.
+import ./measures { Severity }
 import ./mesh { NodeNumber }
 import ./model { Model, Point }
 import ./peaks
-import ./ranking { Severity }
 
 pub type Allowed = F64 where it.is_finite() and it > 0.0
 
@@ -49,9 +49,9 @@ data Survey {
   has_missing: Bool = false,
 }
 
-// `levels` has the measure at each point, or none if the point has no value.
-pub fn judge(model: Model, levels: [Severity?], allowables: [Allowable]) -> List<Judgment> {
-  require levels.size == model.points.size
+// `severities` has an entry for each point, which is none if the point has no value.
+pub fn judge(model: Model, severities: [Severity?], allowables: [Allowable]) -> List<Judgment> {
+  require severities.size == model.points.size
 
   spec points = model.points
   claim fails == allowables.any(allowable => not has_material(points, allowable.material))
@@ -65,7 +65,7 @@ pub fn judge(model: Model, levels: [Severity?], allowables: [Allowable]) -> List
 
   claim if succeeds {
     every judgment in result {
-      is_highest(judgment.highest, points, levels, judgment.allowable.material)
+      is_highest(judgment.highest, points, severities, judgment.allowable.material)
     }
   }
 
@@ -74,8 +74,8 @@ pub fn judge(model: Model, levels: [Severity?], allowables: [Allowable]) -> List
     every judgment in result {
       (judgment.verdict == :failed) == any row, point in points {
         point.group.material == judgment.allowable.material
-          and levels[row] is some(level)
-          and level > judgment.allowable.stress
+          and severities[row] is some(severity)
+          and severity > judgment.allowable.stress
       }
     }
   }
@@ -85,7 +85,7 @@ pub fn judge(model: Model, levels: [Severity?], allowables: [Allowable]) -> List
     every judgment in result {
       (judgment.verdict == :passed) == every row, point in points {
         if point.group.material == judgment.allowable.material {
-          levels[row] is some(level) and level <= judgment.allowable.stress
+          severities[row] is some(severity) and severity <= judgment.allowable.stress
         }
       }
     }
@@ -100,7 +100,7 @@ pub fn judge(model: Model, levels: [Severity?], allowables: [Allowable]) -> List
           and highest > 0.0
           and any row, point in points {
             point.group.material == judgment.allowable.material
-              and levels[row] == some(highest)
+              and severities[row] == some(highest)
               and peaks.is_on_cut(model, row)
           })
     }
@@ -108,7 +108,7 @@ pub fn judge(model: Model, levels: [Severity?], allowables: [Allowable]) -> List
 
   if allowables.is_empty() { return [] }
 
-  surveys = survey_materials(model.points, levels, peaks.cut_nodes(model))
+  surveys = survey_materials(model.points, severities, peaks.cut_nodes(model))
   allowables.map(allowable => {
     material = allowable.material
     survey = surveys.get(material) else fail UnknownMaterial { material }
@@ -120,28 +120,28 @@ pub fn judge(model: Model, levels: [Severity?], allowables: [Allowable]) -> List
 
 fn survey_materials(
   points: [Point],
-  levels: [Severity?],
+  severities: [Severity?],
   on_cuts: Set<NodeNumber>,
 ) -> Map<u32, Survey> {
-  require levels.size == points.size
+  require severities.size == points.size
 
-  claim are_surveys_of(result, points, levels)
-  claim are_cut_surveys_of(result, points, levels, on_cuts)
+  claim are_surveys_of(result, points, severities)
+  claim are_cut_surveys_of(result, points, severities, on_cuts)
 
   var surveys = Map<u32, Survey>()
   for row, point in points {
-    invariant are_surveys_of(surveys, points[..row], levels)
-    invariant are_cut_surveys_of(surveys, points[..row], levels, on_cuts)
+    invariant are_surveys_of(surveys, points[..row], severities)
+    invariant are_cut_surveys_of(surveys, points[..row], severities, on_cuts)
 
     is_on_cut = on_cuts.has(point.node.number)
-    surveys.get_or_insert(point.group.material, Survey {}).add(levels[row], is_on_cut)
+    surveys.get_or_insert(point.group.material, Survey {}).add(severities[row], is_on_cut)
   }
 
   surveys
 }
 
-fn Survey.add(edit self, level: Severity?, is_on_cut: Bool) {
-  match level {
+fn Survey.add(edit self, severity: Severity?, is_on_cut: Bool) {
+  match severity {
     some(known) => {
       @highest = max(@highest else known, known)
       if is_on_cut { @highest_on_cut = max(@highest_on_cut else known, known) }
@@ -158,15 +158,19 @@ fn Survey.verdict(self, allowed: Allowed) -> Verdict {
 
 // A material with no stress is at its highest everywhere, which says nothing about a cut.
 fn Survey.is_highest_on_cut(self) -> Bool {
-  @highest_on_cut is some(level) and level > 0.0 and @highest == level
+  @highest_on_cut is some(severity) and severity > 0.0 and @highest == severity
 }
 
-spec fn are_surveys_of(surveys: Map<u32, Survey>, points: [Point], levels: [Severity?]) -> Bool {
+spec fn are_surveys_of(
+  surveys: Map<u32, Survey>,
+  points: [Point],
+  severities: [Severity?],
+) -> Bool {
   points.all(point => surveys.has(point.group.material)) and every material, survey in surveys {
     has_material(points, material)
-      and is_highest(survey.highest, points, levels, material)
+      and is_highest(survey.highest, points, severities, material)
       and survey.has_missing == any row, point in points {
-        point.group.material == material and levels.get(row) is some(none)
+        point.group.material == material and severities.get(row) is some(none)
       }
   }
 }
@@ -174,21 +178,21 @@ spec fn are_surveys_of(surveys: Map<u32, Survey>, points: [Point], levels: [Seve
 spec fn are_cut_surveys_of(
   surveys: Map<u32, Survey>,
   points: [Point],
-  levels: [Severity?],
+  severities: [Severity?],
   on_cuts: Set<NodeNumber>,
 ) -> Bool {
   every material, survey in surveys {
     (every row, point in points {
       if point.group.material == material
           and on_cuts.has(point.node.number)
-          and levels.get(row) is some(some(level)) {
-        survey.highest_on_cut is some(top) and level <= top
+          and severities.get(row) is some(some(severity)) {
+        survey.highest_on_cut is some(top) and severity <= top
       }
     })
       and (survey.highest_on_cut is none or any row, point in points {
         point.group.material == material
           and on_cuts.has(point.node.number)
-          and levels.get(row) == some(survey.highest_on_cut)
+          and severities.get(row) == some(survey.highest_on_cut)
       })
   }
 }
@@ -200,15 +204,15 @@ spec fn has_material(points: [Point], material: u32) -> Bool {
 spec fn is_highest(
   highest: Severity?,
   points: [Point],
-  levels: [Severity?],
+  severities: [Severity?],
   material: u32,
 ) -> Bool {
   (every row, point in points {
-    if point.group.material == material and levels.get(row) is some(some(level)) {
-      highest is some(top) and level <= top
+    if point.group.material == material and severities.get(row) is some(some(severity)) {
+      highest is some(top) and severity <= top
     }
   })
     and (highest is none or any row, point in points {
-      point.group.material == material and levels.get(row) == some(highest)
+      point.group.material == material and severities.get(row) == some(highest)
     })
 }

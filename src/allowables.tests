@@ -6,10 +6,11 @@ import ./model { Face }
 const steel: u32 = 1
 const bronze: u32 = 2
 
-// Judges a point for each group and level, and gives each material's highest level and verdict.
+// Judges a point for each group and severity, and gives each material's highest severity and
+// verdict.
 fn judged(places: [(Group, Severity?)], limits: [(u32, F64)]) -> List<(Severity?, Verdict)> {
-  points = places.map(((group, level)) => {
-    Point { node: grid_node(0, 0, 0), group, stress: level.map(known => tension(known)) }
+  points = places.map(((group, severity)) => {
+    Point { node: grid_node(0, 0, 0), group, stress: severity.map(known => tension(known)) }
   })
 
   allowables = limits.map(((material, stress)) => Allowable { material, stress })
@@ -61,11 +62,11 @@ test "the first material that has no point is named" {
   expect judged([], [(steel, 1.0)]) fails UnknownMaterial { material: 1 }
 }
 
-// Each point is given by its node's x, its group and its level, and one face has just the first
+// Each point is given by its node's x, its group and its severity, and one face has just the first
 // point. Returns whether steel is noted as cut, when it's allowed 100.
 fn is_steel_cut(places: [(Int, Group, Severity?)], kind: FaceKind = :cut) -> Bool {
-  points = places.map(((x, group, level)) => {
-    Point { node: grid_node(x, 0, 0), group, stress: level.map(known => tension(known)) }
+  points = places.map(((x, group, severity)) => {
+    Point { node: grid_node(x, 0, 0), group, stress: severity.map(known => tension(known)) }
   })
 
   faces: List<Face> = [Face { solid: 0, corners: [0], kind }]

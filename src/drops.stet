@@ -1,5 +1,5 @@
 // How far the stress may fall within one zone.
-import ./ranking { Severity }
+import ./measures { Severity }
 
 pub type Percent = F64 where 0.0 <= it <= 100.0, "must be from 0 to 100"
 
@@ -22,8 +22,10 @@ pub fn Drop.new(percent: Percent) -> Drop {
   Drop { kept: F64((whole - lost) / divisor) / scale, whole: F64(whole / divisor) / scale }
 }
 
-// Whether `level` is no more than this far below `top`.
-pub fn Drop.allows(self, top: Severity, level: Severity) -> Bool { level * @whole >= top * @kept }
+// Whether `severity` is no more than this far below `top`.
+pub fn Drop.allows(self, top: Severity, severity: Severity) -> Bool {
+  severity * @whole >= top * @kept
+}
 
 // Rounding never puts a point outside its own zone.
 pub proof fn allows_tie(drop: Drop, top: Severity) {
@@ -32,7 +34,7 @@ pub proof fn allows_tie(drop: Drop, top: Severity) {
 }
 
 // Nor does it let a higher point's zone reach further down than a lower point's.
-pub proof fn lower_allows_more(drop: Drop, higher: Severity, lower: Severity, level: Severity) {
-  require lower <= higher, drop.allows(higher, level)
-  claim drop.allows(lower, level)
+pub proof fn lower_allows_more(drop: Drop, higher: Severity, lower: Severity, severity: Severity) {
+  require lower <= higher, drop.allows(higher, severity)
+  claim drop.allows(lower, severity)
 }

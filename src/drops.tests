@@ -1,4 +1,4 @@
-test "a level that's exactly the percentage below is allowed, and a lower one isn't" {
+test "a severity that's exactly the percentage below is allowed, and a lower one isn't" {
   for hundredths in 0..=10_000 {
     drop = Drop(F64(hundredths) / 100.0)
     for unit in [1.0, 3.0, 1237.0, F64(1).ldexp(-1000), F64(1).ldexp(1010)] {

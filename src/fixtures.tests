@@ -20,9 +20,9 @@ pub fn grid_node(x: Int, y: Int, z: Int) -> Node {
 // The unit cube whose lowest corner is at x, y, z.
 pub fn brick(number: u32, group: Group, x: Int, y: Int = 0, z: Int = 0) -> Element {
   var corners = List<Node>()
-  for level in [z, z + 1] {
+  for height in [z, z + 1] {
     for (dx, dy) in [(0, 0), (1, 0), (1, 1), (0, 1)] {
-      corners.push(grid_node(x + dx, y + dy, level))
+      corners.push(grid_node(x + dx, y + dy, height))
     }
   }
 

@@ -239,9 +239,9 @@ fn list_peaks(path: Path, options: PeakOptions) -> u8 {
   }
 
   // Every point of that model is judged, by the measure and the limits that the options give.
-  claim before allowables.judge(given, levels, limits) {
+  claim before allowables.judge(given, severities, limits) {
     identical(limits, options.limits[..])
-      and peaks.are_levels_of(levels, given.points, options.measure)
+      and peaks.are_severities_of(severities, given.points, options.measure)
       and any read_model(_) returned model { identical(given, model) }
   }
 
@@ -257,14 +257,14 @@ fn list_peaks(path: Path, options: PeakOptions) -> u8 {
       and identical(terrain.drop, Drop(options.drop))
       and any read_model(_) returned model {
         identical(terrain.neighbors.model, model)
-          and peaks.are_levels_of(terrain.levels, model.points, options.measure)
+          and peaks.are_severities_of(terrain.severities, model.points, options.measure)
       }
   }
 
   model = read_model(path)
   terrain =
     peaks.terrain_of(model, options.measure, Drop(options.drop)) else fail Refusal.not_a_model
-  judged = allowables.judge(model, terrain.levels, options.limits)
+  judged = allowables.judge(model, terrain.severities, options.limits)
   found = peaks.find(terrain, options.top)
   io.write_stdout(report.describe_peaks(model, options.measure, found, judged))
 
@@ -283,8 +283,10 @@ fn list_peaks(path: Path, options: PeakOptions) -> u8 {
 
 spec fn is_overstressed(point: compact.Point, options: PeakOptions) -> Bool {
   point.stress is some(known)
-    and options.measure.severity(known) is some(level)
-    and options.limits.any(limit => limit.material == point.group.material and level > limit.stress)
+    and options.measure.severity(known) is some(severity)
+    and options.limits.any(
+      limit => limit.material == point.group.material and severity > limit.stress
+    )
 }
 
 // A file that's already there may be a real analysis, so it's left alone.

@@ -1,7 +1,10 @@
 // The ways to say how severe a stress is.
-import ./ranking { Severity }
 import ./stress { Stress }
 
+// The one number that a measure gives for a stress, by which points are ranked and judged.
+pub type Severity = F64 where it.is_finite()
+
+// The choice of formula for a severity.
 pub table Measure | heading: Str {
   mises           | "Von Mises"
   tension         | "Tension"
@@ -9,10 +12,10 @@ pub table Measure | heading: Str {
   shear           | "Shear"
 }
 
-// A measure counts as 0 if the largest component is more than this many times as large.
+// A severity counts as 0 if the largest component is more than this many times as large.
 const noise_ratio = 1e6
 
-// Returns none if a component isn't finite, or if the measure is too large for a float.
+// Returns none if a component isn't finite, or if the severity is too large for a float.
 pub fn Measure.severity(self, stress: Stress) -> Severity? {
   if not stress.components().all(value => value.is_finite()) { return none }
 

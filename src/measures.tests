@@ -18,12 +18,12 @@ test "each measure has its textbook value" {
   expect all_of(tension(0.0)) == [0.0, 0.0, 0.0, 0.0]
 }
 
-test "a measure that's negative counts as 0" {
+test "a severity that's negative counts as 0" {
   expect all_of(Stress.of([-8.0, -8.0, -8.0, 0.0, 0.0, 0.0])) == [0.0, 0.0, 8.0, 0.0]
   expect all_of(Stress.of([8.0, 8.0, 8.0, 0.0, 0.0, 0.0])) == [0.0, 8.0, 0.0, 0.0]
 }
 
-test "a measure under a millionth of the largest component counts as 0" {
+test "a severity under a millionth of the largest component counts as 0" {
   expect all_of(Stress { ..tension(-1e6), yy: 1.0 })[1] == 1.0
   expect all_of(Stress { ..tension(-1e6), yy: 0.999999 })[1] == 0.0
   expect all_of(Stress { ..tension(1e6), zz: -0.999999 })[2] == 0.0
@@ -53,7 +53,7 @@ test "the largest float can be measured" {
   expect Measure.tension.severity(Stress.of([most; 6])) is none
 }
 
-test "a stress that isn't finite has no measure" {
+test "a stress that isn't finite has no severity" {
   var components = [1.0; 6]
   components[each(0..6)] = each(F64.nan(), F64.infinity(), -F64.infinity())
   expect each(Measure.all).severity(Stress.of(components)) is none

@@ -1,10 +1,9 @@
 // Lists a model's separate peaks, with what a designer should know about each one's zone.
 import ./drops { Drop }
-import ./measures { Measure }
+import ./measures { Measure, Severity }
 import ./mesh { NodeNumber }
 import ./model { Face, Model, Point }
 import ./neighbors { Neighbors, are_neighbors }
-import ./ranking { Severity }
 import ./zones { Spot, Terrain, Zone }
 
 pub data Peak { zone: Zone, is_cut: Bool, is_beside_missing: Bool }
@@ -12,7 +11,7 @@ pub data Peak { zone: Zone, is_cut: Bool, is_beside_missing: Bool }
 // `count` includes the peaks that aren't listed.
 pub data Peaks { count: Size, listed: List<Peak> }
 
-// Returns none if a point's stress can't be measured, which is never so in a model that extract
+// Returns none if a point's stress has no severity, which is never so in a model that extract
 // saved.
 pub fn terrain_of(model: Model, measure: Measure, drop: Drop) -> Terrain? {
   claim (result is none)
@@ -21,11 +20,11 @@ pub fn terrain_of(model: Model, measure: Measure, drop: Drop) -> Terrain? {
   claim if result is some(terrain) {
     identical(terrain.neighbors.model, model)
       and identical(terrain.drop, drop)
-      and are_levels_of(terrain.levels, model.points, measure)
+      and are_severities_of(terrain.severities, model.points, measure)
   }
 
-  levels = try levels_of(model.points, measure)
-  Terrain { neighbors: Neighbors(model), levels, drop }
+  severities = try severities_of(model.points, measure)
+  Terrain { neighbors: Neighbors(model), severities, drop }
 }
 
 // Lists the first `top` peaks.
@@ -72,13 +71,13 @@ pub fn find(terrain: Terrain, top: Size) -> Peaks {
   Peaks { count: found.size, listed }
 }
 
-fn levels_of(points: [Point], measure: Measure) -> List<Severity?>? {
-  var levels = List<Severity?>()
+fn severities_of(points: [Point], measure: Measure) -> List<Severity?>? {
+  var severities = List<Severity?>()
   for point in points {
-    levels.push(if point.stress is some(known) { try measure.severity(known) } else { none })
+    severities.push(if point.stress is some(known) { try measure.severity(known) } else { none })
   }
 
-  levels
+  severities
 }
 
 // These are nodes and not points, since a cut face of any part or material counts.
@@ -102,13 +101,13 @@ fn is_beside_missing(neighbors: Neighbors, row: Size) -> Bool {
   neighbors.around(row).any(other => neighbors.model.points[other].stress is none)
 }
 
-// Each point has the measure of its own stress, and has none just if it has no stress.
-pub spec fn are_levels_of(levels: [Severity?], points: [Point], measure: Measure) -> Bool {
-  levels.size == points.size and every row, point in points {
+// Each point has the severity of its own stress, and has none just if it has no stress.
+pub spec fn are_severities_of(severities: [Severity?], points: [Point], measure: Measure) -> Bool {
+  severities.size == points.size and every row, point in points {
     if point.stress is some(known) {
-      levels[row] is not none and identical(levels[row], measure.severity(known))
+      severities[row] is not none and identical(severities[row], measure.severity(known))
     } else {
-      levels[row] is none
+      severities[row] is none
     }
   }
 }

@@ -28,7 +28,7 @@ test "every peak is counted, and just the first are listed" {
   top = each(0..5)
   found = peaks_of(built, :tension, 10.0, top)
   expect found.count == 3
-  expect found.listed.map(peak => F64(peak.zone.peak.level)) == [9.0, 7.0, 5.0].first_items(top)
+  expect found.listed.map(peak => F64(peak.zone.peak.severity)) == [9.0, 7.0, 5.0].first_items(top)
   expect peaks_of(built, :compression, 10.0, top).count == 0
 }
 

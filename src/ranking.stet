@@ -1,8 +1,8 @@
 // Finds the most highly stressed places.
+import ./measures { Severity }
 import ./mesh { NodeNumber }
 import ./model { Point }
 
-pub type Severity = F64 where it.is_finite()
 pub data HotSpot { point: Point, severity: Severity }
 
 // The factors made a stress too large for a float.

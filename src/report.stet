@@ -55,7 +55,7 @@ fn peak_table(model: Model, measure: Measure, listed: [Peak]) -> Text {
   var rows: List<List<Text>> = [place_headings(measure) + ["Zone", "Notes"]]
   for at, peak in listed {
     spot = peak.zone.peak
-    cells = place_cells(at + 1, spot.level, model.points[spot.row])
+    cells = place_cells(at + 1, spot.severity, model.points[spot.row])
     rows.push(cells + ["{peak.zone.rows.size}", notes(peak.is_cut, peak.is_beside_missing)])
   }
 
@@ -71,7 +71,7 @@ table notes(is_cut: Bool, is_beside_missing: Bool) -> Str {
 
 fn judgment_text(judgment: Judgment) -> Text {
   material = judgment.allowable.material
-  highest = judgment.highest.map(level => rounded(level)) else "NaN"
+  highest = judgment.highest.map(severity => rounded(severity)) else "NaN"
   allowed = rounded(judgment.allowable.stress)
   "Material {material}: highest {highest}, allowed {allowed}, {judgment.verdict.word}\n"
 }

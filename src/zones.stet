@@ -2,15 +2,16 @@
 part proofs/zones
 
 import ./drops { Drop }
+import ./measures { Severity }
 import ./neighbors { Neighbors, are_neighbors }
-import ./ranking { Severity }
+import ./ranking
 
-// `levels` has the measure at each of the model's points, or none if the point has no value.
-pub data Terrain { neighbors: Neighbors, levels: List<Severity?>, drop: Drop }
-  where levels.size == neighbors.model.points.size
+// `severities` has an entry for each of the model's points, which is none if it has no value.
+pub data Terrain { neighbors: Neighbors, severities: List<Severity?>, drop: Drop }
+  where severities.size == neighbors.model.points.size
 
-// A point and its measure.
-pub data Spot { row: Size, level: Severity }
+// A point and its severity.
+pub data Spot { row: Size, severity: Severity }
 
 // `rows` are all of the points in the peak's zone.
 pub data Zone { peak: Spot, rows: List<Size> }
@@ -37,7 +38,7 @@ pub fn find(terrain: Terrain) -> List<Zone> {
 
   spots = ranked(terrain)
   var zones = List<Zone>()
-  var flooded_in = List.filled<Size?>(terrain.levels.size, none)
+  var flooded_in = List.filled<Size?>(terrain.severities.size, none)
   for turn, spot in spots {
     // Every flooded point leads to a peak that has been found, and every earlier spot is flooded.
     invariant is_swept(terrain, spots, turn, flooded_in, zones)
@@ -60,23 +61,23 @@ pub fn find(terrain: Terrain) -> List<Zone> {
   zones
 }
 
-// The points whose measure is above 0, in order of rank.
+// The points whose severity is above 0, in order of rank.
 fn ranked(terrain: Terrain) -> List<Spot> {
   claim is_ranking(terrain, result)
 
   points = terrain.neighbors.model.points
   var spots = List<Spot>()
-  for row, value in terrain.levels {
+  for row, value in terrain.severities {
     invariant every spot in spots { is_stressed(terrain, spot) }
     invariant every spot: Spot {
       if spot.row < row and is_stressed(terrain, spot) { spots.any(each => identical(each, spot)) }
     }
 
-    if value is some(level) and level > 0.0 { spots.push(Spot { row, level }) }
+    if value is some(severity) and severity > 0.0 { spots.push(Spot { row, severity }) }
   }
 
   spots.sort_by(spot => ranking.tie_breaker(points[spot.row]))
-  spots.sort_with((first, second) => first.level > second.level)
+  spots.sort_with((first, second) => first.severity > second.severity)
   spots
 }
 
@@ -88,10 +89,10 @@ fn flood(
   turn: Size,
   edit flooded_in: List<Size?>,
 ) -> (List<Size>, Bool) {
-  proved require is_stressed(terrain, start), flooded_in.size == terrain.levels.size
+  proved require is_stressed(terrain, start), flooded_in.size == terrain.severities.size
   proved require flooded_in[start.row] is none, not flooded_in.has(turn)
   claim is_flood(terrain, start, turn, old flooded_in, flooded_in, result.0)
-  claim if result.1 { is_closed(terrain, start.level, result.0, result.0) }
+  claim if result.1 { is_closed(terrain, start.severity, result.0, result.0) }
   claim if not result.1 { meets_earlier(terrain, result.0, old flooded_in) }
 
   proof begins_in_zone(terrain, start)
@@ -100,22 +101,23 @@ fn flood(
   while done < rows.size {
     // The rows are a part of the zone, and the first `done` have had their neighbors added.
     invariant done <= rows.size and is_flood(terrain, start, turn, old flooded_in, flooded_in, rows)
-    invariant if is_alone { is_closed(terrain, start.level, rows[..done], rows) }
+    invariant if is_alone { is_closed(terrain, start.severity, rows[..done], rows) }
 
     from = rows[done]
     around = terrain.neighbors.around(from)
     for at, row in around {
       invariant is_flood(terrain, start, turn, old flooded_in, flooded_in, rows)
-      invariant if is_alone { is_closed(terrain, start.level, rows[..done], rows) }
+      invariant if is_alone { is_closed(terrain, start.severity, rows[..done], rows) }
       invariant if not is_alone { meets_earlier(terrain, rows, old flooded_in) }
       invariant every seen in around[..at] {
-        if is_alone and is_high_enough(terrain, start.level, seen) { rows.has(seen) }
+        if is_alone and is_high_enough(terrain, start.severity, seen) { rows.has(seen) }
       }
 
       if flooded_in[row] is some(earlier) {
         if earlier != turn { is_alone = false }
-      } else if terrain.levels[row] is some(level) and terrain.drop.allows(start.level, level) {
-        proof one_more_step(terrain, start.level, start.row, from, row)
+      } else if terrain.severities[row] is some(severity)
+          and terrain.drop.allows(start.severity, severity) {
+        proof one_more_step(terrain, start.severity, start.row, from, row)
         flooded_in[row] = turn
         rows.push(row)
       }
@@ -127,19 +129,19 @@ fn flood(
   (rows, is_alone)
 }
 
-// The point has that measure, which is above 0.
+// The point has that severity, which is above 0.
 pub spec fn is_stressed(terrain: Terrain, spot: Spot) -> Bool {
-  spot.row < terrain.levels.size
-    and terrain.levels[spot.row] is some(level)
-    and identical(level, spot.level)
-    and level > 0.0
+  spot.row < terrain.severities.size
+    and terrain.severities[spot.row] is some(severity)
+    and identical(severity, spot.severity)
+    and severity > 0.0
 }
 
 // The point has a value, which is no more than the drop below `top`.
 pub spec fn is_high_enough(terrain: Terrain, top: Severity, row: Size) -> Bool {
-  row < terrain.levels.size
-    and terrain.levels[row] is some(level)
-    and terrain.drop.allows(top, level)
+  row < terrain.severities.size
+    and terrain.severities[row] is some(severity)
+    and terrain.drop.allows(top, severity)
 }
 
 pub spec data Walk { rows: List<Size> }
@@ -161,13 +163,13 @@ pub spec fn are_joined(terrain: Terrain, top: Severity, from: Size, to: Size) ->
 }
 
 pub spec fn is_in_zone(terrain: Terrain, center: Spot, row: Size) -> Bool {
-  are_joined(terrain, center.level, center.row, row)
+  are_joined(terrain, center.severity, center.row, row)
 }
 
 // The first is higher than the second, or else is as high and doesn't lose the tie.
 pub spec fn ranks_ahead(terrain: Terrain, first: Spot, second: Spot) -> Bool {
-  first.level > second.level
-    or (first.level == second.level
+  first.severity > second.severity
+    or (first.severity == second.severity
       and terrain.neighbors.model.points.get(first.row) is some(first_point)
       and terrain.neighbors.model.points.get(second.row) is some(second_point)
       and ranking.numbers_of(first_point) <= ranking.numbers_of(second_point))
@@ -193,7 +195,7 @@ pub spec fn stands_for(terrain: Terrain, peak: Spot, spot: Spot) -> Bool {
 pub spec fn is_sound(terrain: Terrain, zone: Zone) -> Bool {
   points = terrain.neighbors.model.points
   zone.rows.has(zone.peak.row) and every row in zone.rows {
-    terrain.levels.get(row) is some(some(_))
+    terrain.severities.get(row) is some(some(_))
       and points.get(row)?.group == points.get(zone.peak.row)?.group
   }
 }

@@ -14,10 +14,10 @@ fn web_of(places: [(Int, Group)], links: [List<Size>]) -> Model {
 }
 
 // Each peak's row, and its zone's rows in order.
-fn zones_of(model: Model, levels: [Int?], percent: Int) -> List<(Size, List<Size>)> {
+fn zones_of(model: Model, severities: [Int?], percent: Int) -> List<(Size, List<Size>)> {
   terrain = Terrain {
     neighbors: Neighbors(model),
-    levels: levels.map(level => Severity.of(F64(try level))),
+    severities: severities.map(severity => Severity.of(F64(try severity))),
     drop: Drop(F64(percent)),
   }
 
@@ -25,10 +25,10 @@ fn zones_of(model: Model, levels: [Int?], percent: Int) -> List<(Size, List<Size
 }
 
 // Each point is a neighbor of the next.
-fn along_line(levels: [Int?], percent: Int) -> List<(Size, List<Size>)> {
-  places = List.filled_by(levels.size, at => (at, steel_gear))
-  links = List.filled_by<List<Size>>(levels.size - 1, at => [at, at + 1])
-  zones_of(web_of(places, links), levels, percent)
+fn along_line(severities: [Int?], percent: Int) -> List<(Size, List<Size>)> {
+  places = List.filled_by(severities.size, at => (at, steel_gear))
+  links = List.filled_by<List<Size>>(severities.size - 1, at => [at, at + 1])
+  zones_of(web_of(places, links), severities, percent)
 }
 
 test "two spots are separate only if the stress dips between them" {
@@ -59,13 +59,19 @@ test "ties go by node, then part, then material, and a zone stays in its group" 
 }
 
 // A zone as README.md defines it, found in the plainest way.
-fn plain_zone(model: Model, levels: [Int?], percent: Int, center: Size, top: Int) -> List<Size> {
+fn plain_zone(
+  model: Model,
+  severities: [Int?],
+  percent: Int,
+  center: Size,
+  top: Int,
+) -> List<Size> {
   var zone: List<Size> = [center]
-  for _ in levels {
+  for _ in severities {
     for solid in model.solids {
       if not solid.corners.any(row => zone.has(row)) { continue }
       for row in solid.corners {
-        if levels[row] is some(level) and (top - level) * 100 <= top * percent {
+        if severities[row] is some(severity) and (top - severity) * 100 <= top * percent {
           _ = zone.push_unique(row)
         }
       }
@@ -85,21 +91,22 @@ test "the zones are those of the plain definition, in any web of points" (seed: 
   })
 
   model = web_of(numbers.map(x => (x, steel_gear)), links)
-  levels = List.filled_by<Int?>(count, _ => if rng.below(8) == 0 { none } else { rng.below(11) })
+  severities =
+    List.filled_by<Int?>(count, _ => if rng.below(8) == 0 { none } else { rng.below(11) })
   in_order = List.filled_by<Size>(count, at => at)
-    .filter(row => levels[row] is not none)
-    .sorted_by(row => (-(levels[row] else 0), numbers[row]))
+    .filter(row => severities[row] is not none)
+    .sorted_by(row => (-(severities[row] else 0), numbers[row]))
 
   for percent in [0, 10, 20, 25, 50, 90, 100] {
     var expected = List<(Size, List<Size>)>()
     for row in in_order {
-      top = levels[row] else continue
-      zone = plain_zone(model, levels, percent, row, top)
+      top = severities[row] else continue
+      zone = plain_zone(model, severities, percent, row, top)
       if top > 0 and in_order.first_where(other => zone.has(other)) == row {
         expected.push((row, zone))
       }
     }
 
-    expect zones_of(model, levels, percent) == expected
+    expect zones_of(model, severities, percent) == expected
   }
 }

@@ -78,7 +78,7 @@ MEASURES = {
 }
 
 
-def level_of(formula, stress):
+def severity_of(formula, stress):
     return formula(stress) if formula(stress) >= 1e-6 * max(map(abs, stress)) else 0
 
 
@@ -208,15 +208,15 @@ def check_peaks(nodes, inside, stresses, on_cuts, extracted):
     warning = [line for line in extracted.stdout.splitlines() if line.startswith(("INCOMPLETE", "They"))]
 
     for (name, formula), drop in itertools.product(MEASURES.items(), [0, 12.5, 45, 100]):
-        levels = {place: level_of(formula, stress) for place, stress in stresses.items()}
-        rank = lambda place: (-levels[place], place)
-        zones = {place: zone_of(place, levels, neighbors, drop) for place in levels if levels[place] > 0}
+        severities = {place: severity_of(formula, stress) for place, stress in stresses.items()}
+        rank = lambda place: (-severities[place], place)
+        zones = {place: zone_of(place, severities, neighbors, drop) for place in severities if severities[place] > 0}
         peaks = sorted((place for place in zones if min(zones[place], key=rank) == place), key=rank)
         expected = []
         for at, place in enumerate(peaks, 1):
             notes = ["cut"] * any(node in on_cuts for node, _, _ in zones[place])
-            notes += ["missing"] * any(neighbors[member] - levels.keys() for member in zones[place])
-            cells = [at, "%.6g" % levels[place], *place, *positions[place[0]], len(zones[place])]
+            notes += ["missing"] * any(neighbors[member] - severities.keys() for member in zones[place])
+            cells = [at, "%.6g" % severities[place], *place, *positions[place[0]], len(zones[place])]
             expected.append([*map(str, cells), ",".join(notes) or "-"])
 
         found = run("peaks", "out.gsm", f"--by={name}", f"--drop={drop}", "--top=1000")
@@ -228,12 +228,12 @@ def check_peaks(nodes, inside, stresses, on_cuts, extracted):
         assert sections == ([warning] if warning else []), found
 
 
-def zone_of(start, levels, neighbors, drop):
-    zone, edge = set(), {start}
+def zone_of(start, severities, neighbors, drop):
+    zone, edge, top = set(), {start}, severities[start]
     while edge:
         zone |= edge
         beyond = set().union(*(neighbors[place] for place in edge)) - zone
-        edge = {p for p in beyond if p in levels and levels[start] - levels[p] <= levels[start] * (drop / 100)}
+        edge = {p for p in beyond if p in severities and top - severities[p] <= top * (drop / 100)}
     return zone
 
 
@@ -242,12 +242,12 @@ def check_allowables(stresses, on_cuts):
     materials = sorted({material for _, _, material in stresses}, reverse=True)
     lacking = {material for (_, _, material), stress in stresses.items() if stress is None}
     for name, formula in MEASURES.items():
-        levels, levels_on_cuts = defaultdict(list), defaultdict(list)
+        severities, severities_on_cuts = defaultdict(list), defaultdict(list)
         for (node, _, material), stress in stresses.items():
             if stress is not None:
-                levels[material].append(level_of(formula, stress))
+                severities[material].append(severity_of(formula, stress))
                 if node in on_cuts:
-                    levels_on_cuts[material].append(level_of(formula, stress))
+                    severities_on_cuts[material].append(severity_of(formula, stress))
         options = ["peaks", "out.gsm", f"--by={name}", "--top=1", "--drop=45"]
         unjudged = run(*options)
         listing, _, warning = unjudged.stdout.partition("\nINCOMPLETE")
@@ -255,14 +255,14 @@ def check_allowables(stresses, on_cuts):
         for margins in itertools.product([1 - 1e-7, 1 + 1e-7], repeat=len(materials)):
             limits, lines, cuts = [], "", ""
             for material, margin in zip(materials, margins):
-                highest = max(levels[material], default=math.nan)
+                highest = max(severities[material], default=math.nan)
                 allowed = highest * margin if highest > 0 else 1
-                is_above = any(level > allowed for level in levels[material])
+                is_above = any(severity > allowed for severity in severities[material])
                 verdict = "FAIL" if is_above else "INCOMPLETE" if material in lacking else "PASS"
                 limits.append(f"--allow={material}={allowed!r}")
                 printed = f"{highest:.6g}".replace("nan", "NaN")
                 lines += f"Material {material}: highest {printed}, allowed {allowed:.6g}, {verdict}\n"
-                if not is_above and highest > 0 and highest in levels_on_cuts[material]:
+                if not is_above and highest > 0 and highest in severities_on_cuts[material]:
                     cuts += f"CUT: material {material} is highest on a cut face, and may be higher beyond it.\n"
 
             judged, fails = run(*options, *limits), "FAIL" in lines

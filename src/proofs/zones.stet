@@ -5,8 +5,8 @@ proof fn begins_in_zone(terrain: Terrain, start: Spot) {
   require is_stressed(terrain, start)
   claim is_in_zone(terrain, start, start.row)
 
-  drops.allows_tie(terrain.drop, start.level)
-  by_walk(terrain, start.level, Walk { rows: [start.row] }, start.row, start.row)
+  drops.allows_tie(terrain.drop, start.severity)
+  by_walk(terrain, start.severity, Walk { rows: [start.row] }, start.row, start.row)
 }
 
 proof fn by_walk(terrain: Terrain, top: Severity, walk: Walk, from: Size, to: Size) {
@@ -74,8 +74,8 @@ proof fn from_lower(terrain: Terrain, higher: Severity, lower: Severity, from: S
   prove every row: Size {
     if is_high_enough(terrain, higher, row) { is_high_enough(terrain, lower, row) }
   } by {
-    if terrain.levels[row] is some(level) {
-      drops.lower_allows_more(terrain.drop, higher, lower, level)
+    if terrain.severities[row] is some(severity) {
+      drops.lower_allows_more(terrain.drop, higher, lower, severity)
     }
   }
 }
@@ -157,10 +157,10 @@ spec fn is_swept(
   zones: [Zone],
 ) -> Bool {
   0 <= count <= spots.size
-    and flooded_in.size == terrain.levels.size
+    and flooded_in.size == terrain.severities.size
     and (every row, mark in flooded_in {
       if mark is some(turn) {
-        turn < count and reaches_peak(terrain, spots[turn].level, row, zones)
+        turn < count and reaches_peak(terrain, spots[turn].severity, row, zones)
       }
     })
     and (every at in 0..count {
@@ -178,7 +178,7 @@ spec fn is_swept(
     and are_apart(zones)
 }
 
-// A flooded point leads to a peak at the level of any spot that's still to come.
+// A flooded point leads to a peak at the severity of any spot that's still to come.
 proof fn flooded_reaches_peak(
   terrain: Terrain,
   spots: [Spot],
@@ -190,15 +190,15 @@ proof fn flooded_reaches_peak(
   require is_ranking(terrain, spots), turn < spots.size
   require is_swept(terrain, spots, turn, flooded_in, zones)
   require row < flooded_in.size, flooded_in[row] is not none
-  claim reaches_peak(terrain, spots[turn].level, row, zones)
+  claim reaches_peak(terrain, spots[turn].severity, row, zones)
 
   if flooded_in[row] is some(earlier) {
     prove every zone in zones {
-      if are_joined(terrain, spots[earlier].level, row, zone.peak.row) {
-        are_joined(terrain, spots[turn].level, row, zone.peak.row)
+      if are_joined(terrain, spots[earlier].severity, row, zone.peak.row) {
+        are_joined(terrain, spots[turn].severity, row, zone.peak.row)
       }
     } by {
-      from_lower(terrain, spots[earlier].level, spots[turn].level, row, zone.peak.row)
+      from_lower(terrain, spots[earlier].severity, spots[turn].severity, row, zone.peak.row)
     }
   }
 }
@@ -252,16 +252,16 @@ proof fn after_meeting(
       if other < before.size
           and before[other] is not none
           and are_neighbors(terrain.neighbors.model, row, other) {
-        reaches_peak(terrain, start.level, start.row, zones)
+        reaches_peak(terrain, start.severity, start.row, zones)
       }
     }
   } by {
     flooded_reaches_peak(terrain, spots, turn, before, zones, other)
   }
 
-  prove every row in rows { reaches_peak(terrain, start.level, row, zones) } by {
-    both_ways(terrain, start.level, start.row, row)
-    through(terrain, start.level, row, start.row, zones)
+  prove every row in rows { reaches_peak(terrain, start.severity, row, zones) } by {
+    both_ways(terrain, start.severity, start.row, row)
+    through(terrain, start.severity, row, start.row, zones)
   }
 }
 
@@ -277,21 +277,21 @@ proof fn after_peak(
   require is_ranking(terrain, spots), turn < spots.size, identical(zone.peak, spots[turn])
   require is_swept(terrain, spots, turn, before, zones)
   require is_flood(terrain, zone.peak, turn, before, after, zone.rows)
-  require is_closed(terrain, zone.peak.level, zone.rows, zone.rows)
+  require is_closed(terrain, zone.peak.severity, zone.rows, zone.rows)
   claim is_swept(terrain, spots, turn + 1, after, zones + [zone])
 
   peak = zone.peak
   prove every row: Size {
     if is_in_zone(terrain, peak, row) { zone.rows.has(row) }
   } by {
-    stays_inside(terrain, peak.level, zone.rows, peak.row, row)
+    stays_inside(terrain, peak.severity, zone.rows, peak.row, row)
   }
 
   prove every at in 0..spots.size {
     if zone.rows.has(spots[at].row) { at >= turn and ranks_ahead(terrain, peak, spots[at]) }
   }
 
-  prove every row in zone.rows { are_joined(terrain, peak.level, row, peak.row) } by {
-    both_ways(terrain, peak.level, peak.row, row)
+  prove every row in zone.rows { are_joined(terrain, peak.severity, row, peak.row) } by {
+    both_ways(terrain, peak.severity, peak.row, row)
   }
 }
