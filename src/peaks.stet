@@ -4,7 +4,7 @@ import ./measures { Measure, Severity }
 import ./mesh { NodeNumber }
 import ./model { Face, Model, Point }
 import ./neighbors { Neighbors, are_neighbors }
-import ./zones { Spot, Terrain, Zone }
+import ./zones { Candidate, Terrain, Zone }
 
 pub data Peak { zone: Zone, is_cut: Bool, is_beside_missing: Bool }
 
@@ -36,11 +36,11 @@ pub fn find(terrain: Terrain, top: Size) -> Peaks {
   claim zones.are_in_order(terrain, listed_zones)
 
   // No hot place is hidden.
-  claim every spot: Spot {
-    if top > 0 and zones.is_stressed(terrain, spot) {
-      result.listed.any(peak => zones.stands_for(terrain, peak.zone.peak, spot))
+  claim every candidate: Candidate {
+    if top > 0 and zones.is_stressed(terrain, candidate) {
+      result.listed.any(peak => zones.stands_for(terrain, peak.zone.peak, candidate))
         or (result.count > top
-          and zones.ranks_ahead(terrain, result.listed[top - 1].zone.peak, spot))
+          and zones.ranks_ahead(terrain, result.listed[top - 1].zone.peak, candidate))
     }
   }
 

@@ -3,6 +3,7 @@ import ./measures { Severity }
 import ./mesh { NodeNumber }
 import ./model { Point }
 
+// A point on extract's list. Unlike a peak, it may be right beside a higher one.
 pub data HotSpot { point: Point, severity: Severity }
 
 // The factors made a stress too large for a float.

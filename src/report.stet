@@ -54,8 +54,8 @@ fn hot_spot_table(spots: [HotSpot]) -> Text {
 fn peak_table(model: Model, measure: Measure, listed: [Peak]) -> Text {
   var rows: List<List<Text>> = [place_headings(measure) + ["Zone", "Notes"]]
   for at, peak in listed {
-    spot = peak.zone.peak
-    cells = place_cells(at + 1, spot.severity, model.points[spot.row])
+    top = peak.zone.peak
+    cells = place_cells(at + 1, top.severity, model.points[top.row])
     rows.push(cells + ["{peak.zone.rows.size}", notes(peak.is_cut, peak.is_beside_missing)])
   }
 

@@ -10,11 +10,11 @@ import ./ranking
 pub data Terrain { neighbors: Neighbors, severities: List<Severity?>, drop: Drop }
   where severities.size == neighbors.model.points.size
 
-// A point and its severity.
-pub data Spot { row: Size, severity: Severity }
+// A point that may turn out to be a peak, with its severity.
+pub data Candidate { row: Size, severity: Severity }
 
 // `rows` are all of the points in the peak's zone.
-pub data Zone { peak: Spot, rows: List<Size> }
+pub data Zone { peak: Candidate, rows: List<Size> }
 
 // Returns the zone of every peak, highest first.
 //
@@ -26,8 +26,10 @@ pub fn find(terrain: Terrain) -> List<Zone> {
   claim are_in_order(terrain, result)
 
   // No hot place is hidden, and so no peak is missed.
-  claim every spot: Spot {
-    if is_stressed(terrain, spot) { result.any(zone => stands_for(terrain, zone.peak, spot)) }
+  claim every candidate: Candidate {
+    if is_stressed(terrain, candidate) {
+      result.any(zone => stands_for(terrain, zone.peak, candidate))
+    }
   }
 
   // No place is there twice.
@@ -36,25 +38,27 @@ pub fn find(terrain: Terrain) -> List<Zone> {
   // A zone has its own peak, and only points with a value in the peak's part and material.
   claim every zone in result { is_sound(terrain, zone) } by { zone_is_sound(terrain, zone) }
 
-  spots = ranked(terrain)
+  candidates = ranked(terrain)
   var zones = List<Zone>()
   var flooded_in = List.filled<Size?>(terrain.severities.size, none)
-  for turn, spot in spots {
-    // Every flooded point leads to a peak that has been found, and every earlier spot is flooded.
-    invariant is_swept(terrain, spots, turn, flooded_in, zones)
+  for turn, candidate in candidates {
+    // Every flooded point leads to a peak that has been found, and every earlier candidate is
+    // flooded.
+    invariant is_swept(terrain, candidates, turn, flooded_in, zones)
 
-    if flooded_in[spot.row] is not none {
-      proof after_skip(terrain, spots, turn, flooded_in, zones)
+    if flooded_in[candidate.row] is not none {
+      proof after_skip(terrain, candidates, turn, flooded_in, zones)
       continue
     }
 
     spec before = flooded_in
-    (rows, is_alone) = flood(terrain, spot, turn, edit flooded_in)
+    (rows, is_alone) = flood(terrain, candidate, turn, edit flooded_in)
     if is_alone {
-      proof after_peak(terrain, spots, turn, before, flooded_in, zones, Zone { peak: spot, rows })
-      zones.push(Zone { peak: spot, rows })
+      zone = Zone { peak: candidate, rows }
+      proof after_peak(terrain, candidates, turn, before, flooded_in, zones, zone)
+      zones.push(zone)
     } else {
-      proof after_meeting(terrain, spots, turn, before, flooded_in, zones, rows)
+      proof after_meeting(terrain, candidates, turn, before, flooded_in, zones, rows)
     }
   }
 
@@ -62,30 +66,32 @@ pub fn find(terrain: Terrain) -> List<Zone> {
 }
 
 // The points whose severity is above 0, in order of rank.
-fn ranked(terrain: Terrain) -> List<Spot> {
+fn ranked(terrain: Terrain) -> List<Candidate> {
   claim is_ranking(terrain, result)
 
   points = terrain.neighbors.model.points
-  var spots = List<Spot>()
+  var candidates = List<Candidate>()
   for row, value in terrain.severities {
-    invariant every spot in spots { is_stressed(terrain, spot) }
-    invariant every spot: Spot {
-      if spot.row < row and is_stressed(terrain, spot) { spots.any(each => identical(each, spot)) }
+    invariant every candidate in candidates { is_stressed(terrain, candidate) }
+    invariant every candidate: Candidate {
+      if candidate.row < row and is_stressed(terrain, candidate) {
+        candidates.any(each => identical(each, candidate))
+      }
     }
 
-    if value is some(severity) and severity > 0.0 { spots.push(Spot { row, severity }) }
+    if value is some(severity) and severity > 0.0 { candidates.push(Candidate { row, severity }) }
   }
 
-  spots.sort_by(spot => ranking.tie_breaker(points[spot.row]))
-  spots.sort_with((first, second) => first.severity > second.severity)
-  spots
+  candidates.sort_by(candidate => ranking.tie_breaker(points[candidate.row]))
+  candidates.sort_with((first, second) => first.severity > second.severity)
+  candidates
 }
 
 // Marks the dry points that can be reached from `start` with this turn, and returns them. The flag
 // is true if it met no earlier flood, so that they're the whole zone.
 fn flood(
   terrain: Terrain,
-  start: Spot,
+  start: Candidate,
   turn: Size,
   edit flooded_in: List<Size?>,
 ) -> (List<Size>, Bool) {
@@ -130,10 +136,10 @@ fn flood(
 }
 
 // The point has that severity, which is above 0.
-pub spec fn is_stressed(terrain: Terrain, spot: Spot) -> Bool {
-  spot.row < terrain.severities.size
-    and terrain.severities[spot.row] is some(severity)
-    and identical(severity, spot.severity)
+pub spec fn is_stressed(terrain: Terrain, candidate: Candidate) -> Bool {
+  candidate.row < terrain.severities.size
+    and terrain.severities[candidate.row] is some(severity)
+    and identical(severity, candidate.severity)
     and severity > 0.0
 }
 
@@ -162,12 +168,12 @@ pub spec fn are_joined(terrain: Terrain, top: Severity, from: Size, to: Size) ->
   any walk: Walk { joins(terrain, top, walk, from, to) }
 }
 
-pub spec fn is_in_zone(terrain: Terrain, center: Spot, row: Size) -> Bool {
+pub spec fn is_in_zone(terrain: Terrain, center: Candidate, row: Size) -> Bool {
   are_joined(terrain, center.severity, center.row, row)
 }
 
 // The first is higher than the second, or else is as high and doesn't lose the tie.
-pub spec fn ranks_ahead(terrain: Terrain, first: Spot, second: Spot) -> Bool {
+pub spec fn ranks_ahead(terrain: Terrain, first: Candidate, second: Candidate) -> Bool {
   first.severity > second.severity
     or (first.severity == second.severity
       and terrain.neighbors.model.points.get(first.row) is some(first_point)
@@ -180,16 +186,16 @@ pub spec fn is_peak_zone(terrain: Terrain, zone: Zone) -> Bool {
   is_stressed(terrain, zone.peak)
     and zone.rows.all_distinct(row => row)
     and (every row: Size { zone.rows.has(row) == is_in_zone(terrain, zone.peak, row) })
-    and every other: Spot {
+    and every other: Candidate {
       if is_stressed(terrain, other) and zone.rows.has(other.row) {
         ranks_ahead(terrain, zone.peak, other)
       }
     }
 }
 
-// The peak is in the spot's zone, and is that spot or ranks ahead of it.
-pub spec fn stands_for(terrain: Terrain, peak: Spot, spot: Spot) -> Bool {
-  is_in_zone(terrain, spot, peak.row) and ranks_ahead(terrain, peak, spot)
+// The peak is in the candidate's zone, and is that candidate or ranks ahead of it.
+pub spec fn stands_for(terrain: Terrain, peak: Candidate, candidate: Candidate) -> Bool {
+  is_in_zone(terrain, candidate, peak.row) and ranks_ahead(terrain, peak, candidate)
 }
 
 pub spec fn is_sound(terrain: Terrain, zone: Zone) -> Bool {

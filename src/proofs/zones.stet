@@ -1,7 +1,7 @@
 // Shows that flooding each point once finds the peaks and zones that the claims define by walks.
 part of zones
 
-proof fn begins_in_zone(terrain: Terrain, start: Spot) {
+proof fn begins_in_zone(terrain: Terrain, start: Candidate) {
   require is_stressed(terrain, start)
   claim is_in_zone(terrain, start, start.row)
 
@@ -107,7 +107,7 @@ proof fn stays_inside(terrain: Terrain, top: Severity, rows: [Size], from: Size,
 // The rows were dry and are in the start's zone. They're now marked, and nothing else has changed.
 spec fn is_flood(
   terrain: Terrain,
-  start: Spot,
+  start: Candidate,
   turn: Size,
   before: [Size?],
   after: [Size?],
@@ -134,13 +134,13 @@ spec fn meets_earlier(terrain: Terrain, rows: [Size], before: [Size?]) -> Bool {
   }
 }
 
-spec fn is_ranking(terrain: Terrain, spots: [Spot]) -> Bool {
-  (every spot in spots { is_stressed(terrain, spot) })
-    and (every spot: Spot {
-      if is_stressed(terrain, spot) { spots.any(each => identical(each, spot)) }
+spec fn is_ranking(terrain: Terrain, candidates: [Candidate]) -> Bool {
+  (every candidate in candidates { is_stressed(terrain, candidate) })
+    and (every candidate: Candidate {
+      if is_stressed(terrain, candidate) { candidates.any(each => identical(each, candidate)) }
     })
-    and every later in 0..spots.size {
-      every earlier in 0..later { ranks_ahead(terrain, spots[earlier], spots[later]) }
+    and every later in 0..candidates.size {
+      every earlier in 0..later { ranks_ahead(terrain, candidates[earlier], candidates[later]) }
     }
 }
 
@@ -148,28 +148,28 @@ spec fn reaches_peak(terrain: Terrain, top: Severity, row: Size, zones: [Zone]) 
   zones.any(zone => are_joined(terrain, top, row, zone.peak.row))
 }
 
-// What's known once the first `count` spots have had their turns.
+// What's known once the first `count` candidates have had their turns.
 spec fn is_swept(
   terrain: Terrain,
-  spots: [Spot],
+  candidates: [Candidate],
   count: Int,
   flooded_in: [Size?],
   zones: [Zone],
 ) -> Bool {
-  0 <= count <= spots.size
+  0 <= count <= candidates.size
     and flooded_in.size == terrain.severities.size
     and (every row, mark in flooded_in {
       if mark is some(turn) {
-        turn < count and reaches_peak(terrain, spots[turn].severity, row, zones)
+        turn < count and reaches_peak(terrain, candidates[turn].severity, row, zones)
       }
     })
     and (every at in 0..count {
-      flooded_in.get(spots[at].row) is some(some(_))
-        and zones.any(zone => stands_for(terrain, zone.peak, spots[at]))
+      flooded_in.get(candidates[at].row) is some(some(_))
+        and zones.any(zone => stands_for(terrain, zone.peak, candidates[at]))
     })
     and (every zone in zones { is_peak_zone(terrain, zone) })
     and (every zone in zones {
-      every at in count..spots.size { ranks_ahead(terrain, zone.peak, spots[at]) }
+      every at in count..candidates.size { ranks_ahead(terrain, zone.peak, candidates[at]) }
     })
     and (every zone in zones {
       every row in zone.rows { flooded_in.get(row) is some(some(_)) }
@@ -178,44 +178,50 @@ spec fn is_swept(
     and are_apart(zones)
 }
 
-// A flooded point leads to a peak at the severity of any spot that's still to come.
+// A flooded point leads to a peak at the severity of any candidate that's still to come.
 proof fn flooded_reaches_peak(
   terrain: Terrain,
-  spots: [Spot],
+  candidates: [Candidate],
   turn: Size,
   flooded_in: [Size?],
   zones: [Zone],
   row: Size,
 ) {
-  require is_ranking(terrain, spots), turn < spots.size
-  require is_swept(terrain, spots, turn, flooded_in, zones)
+  require is_ranking(terrain, candidates), turn < candidates.size
+  require is_swept(terrain, candidates, turn, flooded_in, zones)
   require row < flooded_in.size, flooded_in[row] is not none
-  claim reaches_peak(terrain, spots[turn].severity, row, zones)
+  claim reaches_peak(terrain, candidates[turn].severity, row, zones)
 
   if flooded_in[row] is some(earlier) {
     prove every zone in zones {
-      if are_joined(terrain, spots[earlier].severity, row, zone.peak.row) {
-        are_joined(terrain, spots[turn].severity, row, zone.peak.row)
+      if are_joined(terrain, candidates[earlier].severity, row, zone.peak.row) {
+        are_joined(terrain, candidates[turn].severity, row, zone.peak.row)
       }
     } by {
-      from_lower(terrain, spots[earlier].severity, spots[turn].severity, row, zone.peak.row)
+      from_lower(
+        terrain,
+        candidates[earlier].severity,
+        candidates[turn].severity,
+        row,
+        zone.peak.row,
+      )
     }
   }
 }
 
 proof fn after_skip(
   terrain: Terrain,
-  spots: [Spot],
+  candidates: [Candidate],
   turn: Size,
   flooded_in: [Size?],
   zones: [Zone],
 ) {
-  require is_ranking(terrain, spots), turn < spots.size
-  require is_swept(terrain, spots, turn, flooded_in, zones)
-  require flooded_in.get(spots[turn].row) is some(some(_))
-  claim is_swept(terrain, spots, turn + 1, flooded_in, zones)
+  require is_ranking(terrain, candidates), turn < candidates.size
+  require is_swept(terrain, candidates, turn, flooded_in, zones)
+  require flooded_in.get(candidates[turn].row) is some(some(_))
+  claim is_swept(terrain, candidates, turn + 1, flooded_in, zones)
 
-  flooded_reaches_peak(terrain, spots, turn, flooded_in, zones, spots[turn].row)
+  flooded_reaches_peak(terrain, candidates, turn, flooded_in, zones, candidates[turn].row)
 }
 
 proof fn through(terrain: Terrain, top: Severity, from: Size, middle: Size, zones: [Zone]) {
@@ -233,20 +239,20 @@ proof fn through(terrain: Terrain, top: Severity, from: Size, middle: Size, zone
 
 proof fn after_meeting(
   terrain: Terrain,
-  spots: [Spot],
+  candidates: [Candidate],
   turn: Size,
   before: [Size?],
   after: [Size?],
   zones: [Zone],
   rows: [Size],
 ) {
-  require is_ranking(terrain, spots), turn < spots.size
-  require is_swept(terrain, spots, turn, before, zones)
-  require is_flood(terrain, spots[turn], turn, before, after, rows)
+  require is_ranking(terrain, candidates), turn < candidates.size
+  require is_swept(terrain, candidates, turn, before, zones)
+  require is_flood(terrain, candidates[turn], turn, before, after, rows)
   require meets_earlier(terrain, rows, before)
-  claim is_swept(terrain, spots, turn + 1, after, zones)
+  claim is_swept(terrain, candidates, turn + 1, after, zones)
 
-  start = spots[turn]
+  start = candidates[turn]
   prove every row in rows {
     every other: Size {
       if other < before.size
@@ -256,7 +262,7 @@ proof fn after_meeting(
       }
     }
   } by {
-    flooded_reaches_peak(terrain, spots, turn, before, zones, other)
+    flooded_reaches_peak(terrain, candidates, turn, before, zones, other)
   }
 
   prove every row in rows { reaches_peak(terrain, start.severity, row, zones) } by {
@@ -267,18 +273,20 @@ proof fn after_meeting(
 
 proof fn after_peak(
   terrain: Terrain,
-  spots: [Spot],
+  candidates: [Candidate],
   turn: Size,
   before: [Size?],
   after: [Size?],
   zones: [Zone],
   zone: Zone,
 ) {
-  require is_ranking(terrain, spots), turn < spots.size, identical(zone.peak, spots[turn])
-  require is_swept(terrain, spots, turn, before, zones)
+  require is_ranking(terrain, candidates),
+    turn < candidates.size,
+    identical(zone.peak, candidates[turn])
+  require is_swept(terrain, candidates, turn, before, zones)
   require is_flood(terrain, zone.peak, turn, before, after, zone.rows)
   require is_closed(terrain, zone.peak.severity, zone.rows, zone.rows)
-  claim is_swept(terrain, spots, turn + 1, after, zones + [zone])
+  claim is_swept(terrain, candidates, turn + 1, after, zones + [zone])
 
   peak = zone.peak
   prove every row: Size {
@@ -287,8 +295,10 @@ proof fn after_peak(
     stays_inside(terrain, peak.severity, zone.rows, peak.row, row)
   }
 
-  prove every at in 0..spots.size {
-    if zone.rows.has(spots[at].row) { at >= turn and ranks_ahead(terrain, peak, spots[at]) }
+  prove every at in 0..candidates.size {
+    if zone.rows.has(candidates[at].row) {
+      at >= turn and ranks_ahead(terrain, peak, candidates[at])
+    }
   }
 
   prove every row in zone.rows { are_joined(terrain, peak.severity, row, peak.row) } by {
