@@ -1,8 +1,8 @@
 // Checks each material's highest stress against what the designer allows it.
+import ./cuts
 import ./measures { Severity }
 import ./mesh { NodeNumber }
 import ./model { Model, Point }
-import ./peaks
 
 pub type Allowed = F64 where it.is_finite() and it > 0.0
 
@@ -101,14 +101,14 @@ pub fn judge(model: Model, severities: [Severity?], allowables: [Allowable]) -> 
           and any row, point in points {
             point.group.material == judgment.allowable.material
               and severities[row] == some(highest)
-              and peaks.is_on_cut(model, row)
+              and cuts.is_on_cut(model, row)
           })
     }
   }
 
   if allowables.is_empty() { return [] }
 
-  surveys = survey_materials(model.points, severities, peaks.cut_nodes(model))
+  surveys = survey_materials(model.points, severities, cuts.cut_nodes(model))
   allowables.map(allowable => {
     material = allowable.material
     survey = surveys.get(material) else fail UnknownMaterial { material }

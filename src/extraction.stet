@@ -60,9 +60,9 @@ pub fn extract(results: ResultFile, region: Region, wanted: [Factored]) -> Extra
 
   terms = find_terms(results, wanted)
   (members, missing) = read_members(results, find_elements(results, region), terms)
-  cut = model.build(terms.map(found => found.term), members)
-  gaps = find_gaps(cut, members, missing)
-  Extraction { model: cut, gaps }
+  region_model = model.build(terms.map(found => found.term), members)
+  gaps = find_gaps(region_model, members, missing)
+  Extraction { model: region_model, gaps }
 }
 
 fn find_terms(results: ResultFile, wanted: [Factored]) -> List<TermRow> {
@@ -162,24 +162,25 @@ spec fn accounts_for(missing: [List<Size>], members: [Member]) -> Bool {
 }
 
 // A neighbor of another part or material affects no value, so its missing results aren't gaps.
-fn find_gaps(cut: Model, members: [Member], missing: [List<Size>]) -> List<Gap> {
+fn find_gaps(region_model: Model, members: [Member], missing: [List<Size>]) -> List<Gap> {
   // Each load case is blamed for just those of its own missing elements that leave a point without
   // a value. One that has none isn't named.
   claim every gap in result {
     not gap.elements.is_empty()
-      and any term in 0..missing.size { is_gap_of(gap, cut, members, missing, term) }
+      and any term in 0..missing.size { is_gap_of(gap, region_model, members, missing, term) }
   }
 
   claim every term, positions in missing {
-    blamed(cut, members, positions).size == 0
-      or result.any(gap => is_gap_of(gap, cut, members, missing, term))
+    blamed(region_model, members, positions).size == 0
+      or result.any(gap => is_gap_of(gap, region_model, members, missing, term))
   }
 
   var unknown = Set<Place>(), gaps = List<Gap>()
-  for at, point in cut.points {
+  for at, point in region_model.points {
     invariant every place: Place {
-      unknown.has(place)
-        == cut.points[..at].any(each => each.stress is none and model.place_of(each) == place)
+      unknown.has(place) == region_model.points[..at].any(
+        each => each.stress is none and model.place_of(each) == place
+      )
     }
 
     if point.stress is none {
@@ -195,8 +196,8 @@ fn find_gaps(cut: Model, members: [Member], missing: [List<Size>]) -> List<Gap> 
       if matters { element.number } else { none }
     })
 
-    prove elements == blamed(cut, members, positions)
-    case_number = cut.combination[term].load_case.number
+    prove elements == blamed(region_model, members, positions)
+    case_number = region_model.combination[term].load_case.number
     if not elements.is_empty() { gaps.push(Gap { case_number, elements }) }
   }
 
@@ -205,21 +206,21 @@ fn find_gaps(cut: Model, members: [Member], missing: [List<Size>]) -> List<Gap> 
 
 spec fn is_gap_of(
   gap: Gap,
-  cut: Model,
+  region_model: Model,
   members: [Member],
   missing: [List<Size>],
   term: Int,
 ) -> Bool {
-  cut.combination.get(term) is some(used)
+  region_model.combination.get(term) is some(used)
     and gap.case_number == used.load_case.number
     and missing.get(term) is some(positions)
-    and gap.elements == blamed(cut, members, positions)
+    and gap.elements == blamed(region_model, members, positions)
 }
 
-spec fn blamed(cut: Model, members: [Member], positions: [Size]) -> List<ElementNumber> {
+spec fn blamed(region_model: Model, members: [Member], positions: [Size]) -> List<ElementNumber> {
   positions.filter_map(at => {
     if members.get(at) is some(member)
-        and cut.points.any(
+        and region_model.points.any(
           point => point.stress is none and averaging.meets(member, model.place_of(point))
         ) {
       some(member.element.number)

@@ -1,8 +1,8 @@
 // Lists a model's separate peaks, with what a designer should know about each one's zone.
+import ./cuts { cut_nodes, is_on_cut }
 import ./drops { Drop }
 import ./measures { Measure, Severity }
-import ./mesh { NodeNumber }
-import ./model { Face, Model, Point }
+import ./model { Model, Point }
 import ./neighbors { Neighbors, are_neighbors }
 import ./zones { Candidate, Terrain, Zone }
 
@@ -80,21 +80,6 @@ fn severities_of(points: [Point], measure: Measure) -> List<Severity?>? {
   severities
 }
 
-// These are nodes and not points, since a cut face of any part or material counts.
-pub fn cut_nodes(model: Model) -> Set<NodeNumber> {
-  claim every node: NodeNumber {
-    result.has(node) == model.faces.any(face => is_cut_at(model, face, node))
-  }
-
-  var nodes = Set<NodeNumber>()
-  for face in model.faces {
-    if face.kind != :cut { continue }
-    for row in face.corners { nodes.add(model.points[row].node.number) }
-  }
-
-  nodes
-}
-
 fn is_beside_missing(neighbors: Neighbors, row: Size) -> Bool {
   claim result == has_missing_neighbor(neighbors.model, row)
 
@@ -110,15 +95,6 @@ pub spec fn are_severities_of(severities: [Severity?], points: [Point], measure:
       severities[row] is none
     }
   }
-}
-
-spec fn is_cut_at(model: Model, face: Face, node: NodeNumber) -> Bool {
-  face.kind == :cut and face.corners.any(row => model.points.get(row)?.node.number == node)
-}
-
-pub spec fn is_on_cut(model: Model, row: Size) -> Bool {
-  model.points.get(row) is some(point)
-    and model.faces.any(face => is_cut_at(model, face, point.node.number))
 }
 
 spec fn has_missing_neighbor(model: Model, row: Size) -> Bool {
