@@ -36,7 +36,7 @@ pub data Judgment {
   allowable: Allowable,
   highest: Severity?,
   verdict: Verdict,
-  is_cut: Bool,  // It doesn't fail here, but it may beyond a cut.
+  needs_cut_warning: Bool,  // It doesn't fail here, but it may beyond a cut.
 }
 
 // The model has no point of this material.
@@ -65,7 +65,8 @@ pub fn judge(model: Model, severities: [Severity?], allowables: [Allowable]) -> 
 
   claim if succeeds {
     every judgment in result {
-      is_highest(judgment.highest, points, severities, judgment.allowable.material)
+      material = judgment.allowable.material
+      is_highest(judgment.highest, points, severities, point => point.group.material == material)
     }
   }
 
@@ -91,10 +92,10 @@ pub fn judge(model: Model, severities: [Severity?], allowables: [Allowable]) -> 
     }
   }
 
-  // One that doesn't fail is noted exactly if it's stressed, and is at its highest on a cut face.
+  // One that doesn't fail gets the warning exactly if it's stressed, and is highest on a cut face.
   claim if succeeds {
     every judgment in result {
-      judgment.is_cut
+      judgment.needs_cut_warning
         == (judgment.verdict != :failed
           and judgment.highest is some(highest)
           and highest > 0.0
@@ -113,8 +114,8 @@ pub fn judge(model: Model, severities: [Severity?], allowables: [Allowable]) -> 
     material = allowable.material
     survey = surveys.get(material) else fail UnknownMaterial { material }
     verdict = survey.verdict(allowable.stress)
-    is_cut = verdict != :failed and survey.is_highest_on_cut()
-    Judgment { allowable, highest: survey.highest, verdict, is_cut }
+    needs_cut_warning = verdict != :failed and survey.is_highest_on_cut()
+    Judgment { allowable, highest: survey.highest, verdict, needs_cut_warning }
   })
 }
 
@@ -125,13 +126,11 @@ fn survey_materials(
 ) -> Map<u32, Survey> {
   require severities.size == points.size
 
-  claim are_surveys_of(result, points, severities)
-  claim are_cut_surveys_of(result, points, severities, on_cuts)
+  claim are_surveys_of(result, points, severities, on_cuts)
 
   var surveys = Map<u32, Survey>()
   for row, point in points {
-    invariant are_surveys_of(surveys, points[..row], severities)
-    invariant are_cut_surveys_of(surveys, points[..row], severities, on_cuts)
+    invariant are_surveys_of(surveys, points[..row], severities, on_cuts)
 
     is_on_cut = on_cuts.has(point.node.number)
     surveys.get_or_insert(point.group.material, Survey {}).add(severities[row], is_on_cut)
@@ -165,35 +164,17 @@ spec fn are_surveys_of(
   surveys: Map<u32, Survey>,
   points: [Point],
   severities: [Severity?],
+  on_cuts: Set<NodeNumber>,
 ) -> Bool {
   points.all(point => surveys.has(point.group.material)) and every material, survey in surveys {
     has_material(points, material)
-      and is_highest(survey.highest, points, severities, material)
+      and is_highest(survey.highest, points, severities, point => point.group.material == material)
+      and is_highest(survey.highest_on_cut, points, severities, point => {
+        point.group.material == material and on_cuts.has(point.node.number)
+      })
       and survey.has_missing == any row, point in points {
         point.group.material == material and severities.get(row) is some(none)
       }
-  }
-}
-
-spec fn are_cut_surveys_of(
-  surveys: Map<u32, Survey>,
-  points: [Point],
-  severities: [Severity?],
-  on_cuts: Set<NodeNumber>,
-) -> Bool {
-  every material, survey in surveys {
-    (every row, point in points {
-      if point.group.material == material
-          and on_cuts.has(point.node.number)
-          and severities.get(row) is some(some(severity)) {
-        survey.highest_on_cut is some(top) and severity <= top
-      }
-    })
-      and (survey.highest_on_cut is none or any row, point in points {
-        point.group.material == material
-          and on_cuts.has(point.node.number)
-          and severities.get(row) == some(survey.highest_on_cut)
-      })
   }
 }
 
@@ -201,18 +182,18 @@ spec fn has_material(points: [Point], material: u32) -> Bool {
   points.any(point => point.group.material == material)
 }
 
+// It's the highest severity among the points that count, and is none if none of them has a value.
 spec fn is_highest(
   highest: Severity?,
   points: [Point],
   severities: [Severity?],
-  material: u32,
+  counts: fn(Point) -> Bool,
 ) -> Bool {
   (every row, point in points {
-    if point.group.material == material and severities.get(row) is some(some(severity)) {
+    if counts(point) and severities.get(row) is some(some(severity)) {
       highest is some(top) and severity <= top
     }
   })
-    and (highest is none or any row, point in points {
-      point.group.material == material and severities.get(row) == some(highest)
-    })
+    and (highest is none
+      or any row, point in points { counts(point) and severities.get(row) == some(highest) })
 }

@@ -63,8 +63,8 @@ test "the first material that has no point is named" {
 }
 
 // Each point is given by its node's x, its group and its severity, and one face has just the first
-// point. Returns whether steel is noted as cut, when it's allowed 100.
-fn is_steel_cut(places: [(Int, Group, Severity?)], kind: FaceKind = :cut) -> Bool {
+// point. Returns whether steel gets the warning of a cut, when it's allowed 100.
+fn warns_of_cut(places: [(Int, Group, Severity?)], kind: FaceKind = :cut) -> Bool {
   points = places.map(((x, group, severity)) => {
     Point { node: grid_node(x, 0, 0), group, stress: severity.map(known => tension(known)) }
   })
@@ -73,26 +73,26 @@ fn is_steel_cut(places: [(Int, Group, Severity?)], kind: FaceKind = :cut) -> Boo
   model = Model { combination: [], points, solids: [], faces }
   judge(model, places.map(place => place.2), [
     Allowable { material: steel, stress: 100.0 },
-  ])[0].is_cut
+  ])[0].needs_cut_warning
 }
 
 test "a cut is noted if any of the highest points is on it, and not for a lower one" {
   just_below = F64.from_bits(F64(90.0).bits() - 1)
-  expect is_steel_cut([(0, steel_gear, 90.0), (1, steel_gear, just_below)])
-  expect is_steel_cut([(0, steel_gear, 90.0), (1, steel_gear, 90.0)])
-  expect is_steel_cut([(0, steel_gear, 5.0), (1, steel_gear, 90.0), (0, steel_shaft, 90.0)])
-  expect not is_steel_cut([(0, steel_gear, just_below), (1, steel_gear, 90.0)])
-  expect not is_steel_cut([(0, steel_gear, 90.0)], :surface)
+  expect warns_of_cut([(0, steel_gear, 90.0), (1, steel_gear, just_below)])
+  expect warns_of_cut([(0, steel_gear, 90.0), (1, steel_gear, 90.0)])
+  expect warns_of_cut([(0, steel_gear, 5.0), (1, steel_gear, 90.0), (0, steel_shaft, 90.0)])
+  expect not warns_of_cut([(0, steel_gear, just_below), (1, steel_gear, 90.0)])
+  expect not warns_of_cut([(0, steel_gear, 90.0)], :surface)
 }
 
 test "another material's cut face counts, but its stress doesn't" {
-  expect is_steel_cut([(0, bronze_gear, 500.0), (0, steel_gear, 90.0)])
-  expect not is_steel_cut([(0, bronze_gear, 90.0), (1, steel_gear, 90.0)])
+  expect warns_of_cut([(0, bronze_gear, 500.0), (0, steel_gear, 90.0)])
+  expect not warns_of_cut([(0, bronze_gear, 90.0), (1, steel_gear, 90.0)])
 }
 
 test "a cut is noted for an incomplete material, but not one that fails or has no stress" {
-  expect is_steel_cut([(0, steel_gear, 100.0), (1, steel_gear, none)])
-  expect not is_steel_cut([(0, steel_gear, 101.0)])
-  expect not is_steel_cut([(0, steel_gear, 0.0)])
-  expect not is_steel_cut([(0, steel_gear, none), (1, steel_gear, 90.0)])
+  expect warns_of_cut([(0, steel_gear, 100.0), (1, steel_gear, none)])
+  expect not warns_of_cut([(0, steel_gear, 101.0)])
+  expect not warns_of_cut([(0, steel_gear, 0.0)])
+  expect not warns_of_cut([(0, steel_gear, none), (1, steel_gear, 90.0)])
 }

@@ -22,8 +22,8 @@ pub fn describe_peaks(model: Model, measure: Measure, found: Peaks, judged: [Jud
   if not found.listed.is_empty() { sections.push(peak_table(model, measure, found.listed)) }
   if not judged.is_empty() { sections.push(judged.map(judgment_text).join("")) }
 
-  on_cuts = judged.filter(judgment => judgment.is_cut)
-  if not on_cuts.is_empty() { sections.push(on_cuts.map(cut_text).join("")) }
+  warned = judged.filter(judgment => judgment.needs_cut_warning)
+  if not warned.is_empty() { sections.push(warned.map(cut_text).join("")) }
 
   // A saved model doesn't say which elements had no result.
   if model.unknown_count() > 0 { sections.push(warning(model, [])) }
