@@ -9,8 +9,10 @@ import ./drops { Drop, Percent }
 import ./extraction { Extraction, Factored, Mismatch }
 import ./info
 import ./measures { Measure }
-import ./model as compact
+import ./model { Point }
+import ./model_file { NotAModel }
 import ./peaks
+import ./peeking
 import ./ranking { Overflow }
 import ./records { Damage }
 import ./region { Arc, Axis, Range, Region }
@@ -96,7 +98,6 @@ table Refusal    | message: Str {
   out_is_input   | "--out would overwrite the result file"
   out_is_results | "--out would overwrite a result file"
   out_is_printed | "--out is also where the report or a message goes"
-  not_a_model    | "that file isn't a model that extract saved, or it's damaged"
 }
 
 fn Extract.region(self) -> Region {
@@ -127,7 +128,7 @@ fn extract(input: Path, out: Path, options: Extract) -> u8 {
   // The model is only saved whole, and once the result file has been read without a failure.
   claim before save_model(_, contents) {
     any read_region(path, _) returned extracted {
-      path == input and compact.is_saved_as(extracted.model, contents)
+      path == input and model_file.is_saved_as(extracted.model, contents)
     }
   }
 
@@ -147,7 +148,7 @@ fn extract(input: Path, out: Path, options: Extract) -> u8 {
   check_output(input, out)
   Extraction { model, gaps } = read_region(input, options)
   spots = ranking.hot_spots(model.points, options.top)
-  contents = model.encode()
+  contents = model_file.encode(model)
   check_output(input, out)  // The work above can take minutes.
   save_model(out, contents)
   io.write_stdout(report.describe(model, spots, gaps))
@@ -190,12 +191,8 @@ fn is_printed_to(path: Path) -> Bool {
 }
 
 // One that's damaged, or still being written, counts too.
-fn is_result_file(path: Path) -> Bool { begins_with(path, records.magic) == true }
-
-// Returns none unless it's a regular file, since looking into a pipe would use its bytes up.
-fn begins_with(path: Path, magic: Str) -> Bool? {
-  if io.stat(path)?.kind != :file { return none }
-  io.open(path).read_exact(0, magic.size) == magic.bytes
+fn is_result_file(path: Path) -> Bool {
+  peeking.open(path) is some(file) and peeking.begins_with(file, records.magic)
 }
 
 fn read_region(input: Path, options: Extract) -> Extraction {
@@ -208,17 +205,8 @@ fn read_region(input: Path, options: Extract) -> Extraction {
   })
 }
 
-fn read_model(path: Path) -> compact.Model {
-  // A result file that's named by mistake may not fit in memory.
-  if [compact.magic, compact.unchecked_magic].all(magic => begins_with(path, magic) == false) {
-    fail Refusal.not_a_model
-  }
-
-  compact.decode(io.read(path)) else fail Refusal.not_a_model
-}
-
 fn show(path: Path, wanted: Table) {
-  model = read_model(path)
+  model = model_file.read(path)
   io.with_stdout(add => tables.print(model, wanted, add))
 }
 
@@ -226,7 +214,7 @@ fn list_peaks(path: Path, options: PeakOptions) -> u8 {
   // A point above its material's allowed stress always gives 4, whatever else the options say.
   // Otherwise the exit code is 0 only if every point of the model has a value.
   claim if succeeds {
-    any read_model(_) returned model {
+    any model_file.read(_) returned model {
       result
         == if model.points.any(point => is_overstressed(point, options)) {
           4
@@ -242,7 +230,7 @@ fn list_peaks(path: Path, options: PeakOptions) -> u8 {
   claim before allowables.judge(given, severities, limits) {
     identical(limits, options.limits[..])
       and peaks.are_severities_of(severities, given.points, options.measure)
-      and any read_model(_) returned model { identical(given, model) }
+      and any model_file.read(_) returned model { identical(given, model) }
   }
 
   // Nothing is printed unless the model has every material, and the report gets those judgments.
@@ -255,15 +243,14 @@ fn list_peaks(path: Path, options: PeakOptions) -> u8 {
   claim before peaks.find(terrain, top) {
     top == options.top
       and identical(terrain.drop, Drop(options.drop))
-      and any read_model(_) returned model {
+      and any model_file.read(_) returned model {
         identical(terrain.neighbors.model, model)
           and peaks.are_severities_of(terrain.severities, model.points, options.measure)
       }
   }
 
-  model = read_model(path)
-  terrain =
-    peaks.terrain_of(model, options.measure, Drop(options.drop)) else fail Refusal.not_a_model
+  model = model_file.read(path)
+  terrain = peaks.terrain_of(model, options.measure, Drop(options.drop)) else fail NotAModel {}
   judged = allowables.judge(model, terrain.severities, options.limits)
   found = peaks.find(terrain, options.top)
   io.write_stdout(report.describe_peaks(model, options.measure, found, judged))
@@ -281,7 +268,7 @@ fn list_peaks(path: Path, options: PeakOptions) -> u8 {
   code
 }
 
-spec fn is_overstressed(point: compact.Point, options: PeakOptions) -> Bool {
+spec fn is_overstressed(point: Point, options: PeakOptions) -> Bool {
   point.stress is some(known)
     and options.measure.severity(known) is some(severity)
     and options.limits.any(
@@ -331,6 +318,7 @@ fn main() -> u8 {
       Mismatch(mismatch) => mismatch.message()
       Overflow(overflow) => "the factors make the stress at node {u32(overflow.node)} too large"
       UnknownMaterial(unknown) => "the model has no material {unknown.material}"
+      NotAModel(_) => "that file isn't a model that extract saved, or it's damaged"
       Refusal(refusal) => refusal.message
       io.Error(error) => "{error}"
     }

@@ -1,20 +1,11 @@
 // The compact model of a region. Its tables refer to each other by row, and keep the analysis's
 // own numbers beside that.
 import bytes { Bytes }
-import crc
 import ./averaging { Place }
 import ./faces { FaceKind }
 import ./mesh { Element, ElementNumber, Group, Member, Node }
 import ./records { LoadCase }
 import ./stress { Stress }
-
-// A model is saved as this, the CRC-32 of its contents, and then the contents.
-pub const magic = "GEARMOD2"
-const contents_at = magic.size + 4
-
-// Older models have this, and no checksum. The two differ in several bytes, so that one damaged
-// byte can't switch the check off.
-pub const unchecked_magic = "GEARCUT1"
 
 // One load case of the combination.
 pub data Term { load_case: LoadCase, factor: F64 }
@@ -178,55 +169,3 @@ spec fn goes_around(rows: [Size], solid: Solid, slots: [Size]) -> Bool {
 }
 
 pub fn Model.unknown_count(self) -> Int { @points.count(point => point.stress is none) }
-
-pub fn Model.encode(self) -> List<u8> {
-  // The bytes spell this model. That `decode` gives it back is only tested.
-  claim is_saved_as(self, result)
-
-  var saved = copy magic.bytes
-  saved.grow_to(contents_at, 0)
-  bytes.encode_to(self, edit saved)
-  saved.store_le32(magic.size, crc.crc32(0, saved[contents_at..]))
-  saved
-}
-
-pub spec fn is_saved_as(model: Model, saved: [u8]) -> Bool {
-  saved.starts_with(magic)
-    and saved.size >= contents_at
-    and saved.le32(magic.size) == crc.crc32_of(0, saved[contents_at..])
-    and bytes.spells(saved[contents_at..], model)
-}
-
-// Returns none unless the bytes are a whole model.
-pub fn decode(saved: [u8]) -> Model? {
-  model = try bytes.try_decode<Model>(try contents_of(saved))
-  if model.has_valid_rows() { model } else { none }
-}
-
-// Returns none if it's some other kind of file, or if its checksum is wrong.
-fn contents_of(saved: [u8]) -> [u8]? {
-  if not saved.starts_with(magic) { return saved.strip_prefix(unchecked_magic) }
-
-  checksum = try saved.le32(magic.size)
-  contents = saved[contents_at..]
-  if crc.crc32(0, contents) == checksum { contents } else { none }
-}
-
-// A model that's saved now is refused if any one of its bytes is changed, to any other value.
-pub proof fn damage_is_refused(model: Model, saved: [u8], at: Size, byte: u8, damaged: [u8]) {
-  require is_saved_as(model, saved), at < saved.size, byte != saved[at]
-  require damaged == saved.with_item_at(at, byte)
-
-  claim decode(damaged) is none
-
-  if at >= contents_at {
-    crc.crc32_shows_change(0, saved[contents_at..], at - contents_at, byte)
-  }
-}
-
-fn Model.has_valid_rows(self) -> Bool {
-  @solids.all(solid => solid.corners.all(row => row < @points.size))
-    and @faces.all(
-      face => face.solid < @solids.size and face.corners.all(row => row < @points.size)
-    )
-}

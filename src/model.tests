@@ -1,7 +1,7 @@
 import ./fixtures { brick, steel_gear, steel_shaft, tension }
 
 // The region has a brick of the gear and one of the shaft. The gear goes on past the cut at x = 1.
-fn cut_bar() -> Model {
+pub fn cut_bar() -> Model {
   torque = Term { load_case: LoadCase { number: 10, name: "torque" }, factor: 1.5 }
   build(
     [torque],
@@ -38,32 +38,4 @@ test "faces lead back to their element and nodes" {
   expect model.faces.size == 10 and cuts.size == 1
   expect model.solids[cuts[0].solid].number == ElementNumber(50)
   expect model.node_numbers(cuts[0].corners) == [1110, 1100, 1101, 1111]
-}
-
-test "a saved model reads back, and a part of one doesn't" {
-  saved = cut_bar().encode()
-  expect decode(saved) == cut_bar()
-  for size in 0..saved.size { expect decode(saved[..size]) is none }
-}
-
-test "a saved model is refused if any bit of it is flipped" {
-  var saved = cut_bar().encode()
-  for at in 0..saved.size {
-    for bit in 0..8 {
-      saved[at] ^= u8(1 << bit)
-      expect decode(saved) is none
-      saved[at] ^= u8(1 << bit)
-    }
-  }
-}
-
-test "a model that refers to a row that it doesn't have is refused" {
-  var model = cut_bar()
-  match each(0..3) {
-    0 => model.solids[0].corners[0] = 16
-    1 => model.faces[0].corners[0] = 16
-    else => model.faces[0].solid = 2
-  }
-
-  expect decode(model.encode()) is none
 }

@@ -7,6 +7,7 @@ import ../main {
 }
 import ../mesh { Member, NodeNumber }
 import ../model
+import ../model_file
 
 test "peaks refuses what show refuses, in the same words" with scenarios {
   with_bar(() => {
@@ -24,7 +25,7 @@ test "peaks refuses what show refuses, in the same words" with scenarios {
 test "peaks refuses a model with a stress that isn't a number" with scenarios {
   member = Member { element: brick(1, steel_gear, 0), stress: tension(F64.nan()) }
   with_gearcut(() => {
-    write_file("cut.gsm", model.build([], [member]).encode())
+    write_file("cut.gsm", model_file.encode(model.build([], [member])))
     expect run_command("peaks cut.gsm") == not_a_model()
   })
 }
@@ -36,7 +37,7 @@ test "one flipped bit in a model doesn't turn a failure into a pass" with scenar
     expect run_command(command).exit_code == 4
 
     var saved = read_file_bytes("tooth.gsm") else panic("it was just saved")
-    sound = model.decode(saved) else panic("it isn't damaged yet")
+    sound = model_file.decode(saved) else panic("it isn't damaged yet")
     worst = sound.points.first_where(point => point.node.number == NodeNumber(100595))?.stress
       else panic("that's the tooth's peak")
     xx_at = saved.find_bytes(worst.xx.bits().le_bytes()) else panic("a float is saved as its bits")
