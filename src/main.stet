@@ -1,7 +1,5 @@
-// The gearcut command: its options, its messages and its exit codes.
+// The gearcut command: its options, the steps of each subcommand, its messages and its exit codes.
 import cli
-import file_changes { SaveBatch, SaveOptions, Writer }
-import file_details
 import io
 import system
 import ./allowables { Allowable, UnknownMaterial }
@@ -12,13 +10,13 @@ import ./measures { Measure }
 import ./model { Point }
 import ./model_file { NotAModel }
 import ./peaks
-import ./peeking
 import ./ranking { Overflow }
 import ./records { Damage }
 import ./region { Arc, Axis, Range, Region }
 import ./report
 import ./result_file
 import ./sample
+import ./saving { Refusal }
 import ./tables { Table }
 
 // Cuts one region out of a gearbox's stress results.
@@ -88,17 +86,11 @@ Extract is cli.Cli {
 }
 
 // Only these two commands write a file, and each has its own claims about that.
-claim never uses files except [files.read, extract, save_sample]
+claim never uses files except [files.read, extract, saving.save_sample]
 
 const exit_failed = 1
 const exit_incomplete = 3
 const exit_overstressed = 4
-
-table Refusal    | message: Str {
-  out_is_input   | "--out would overwrite the result file"
-  out_is_results | "--out would overwrite a result file"
-  out_is_printed | "--out is also where the report or a message goes"
-}
 
 fn Extract.region(self) -> Region {
   Region {
@@ -116,17 +108,17 @@ fn Extract.region(self) -> Region {
 fn extract(input: Path, out: Path, options: Extract) -> u8 {
   // Nothing is saved until, with the reading done, the output is known not to be this result file
   // or any other.
-  claim before save_model(saved, _) {
+  claim before saving.save_model(saved, _) {
     after read_region(_, _) returned _ {
       last io.is_same_file(input, saved) returned false
-        and last is_result_file(saved) returned false
+        and last saving.is_result_file(saved) returned false
     }
   }
 
-  claim never uses files except [files.read, save_model]
+  claim never uses files except [files.read, saving.save_model]
 
   // The model is only saved whole, and once the result file has been read without a failure.
-  claim before save_model(_, contents) {
+  claim before saving.save_model(_, contents) {
     any read_region(path, _) returned extracted {
       path == input and model_file.is_saved_as(extracted.model, contents)
     }
@@ -134,7 +126,7 @@ fn extract(input: Path, out: Path, options: Extract) -> u8 {
 
   // The exit code is 0 only if the model was saved, and every one of its points has a value.
   claim if succeeds {
-    save_model(out, _) returned _ and any read_region(_, _) returned extracted {
+    saving.save_model(out, _) returned _ and any read_region(_, _) returned extracted {
       result == if extracted.model.points.any(point => point.stress is none) { 3 } else { 0 }
     }
   }
@@ -145,54 +137,18 @@ fn extract(input: Path, out: Path, options: Extract) -> u8 {
       and any read_region(_, _) returned extracted { identical(points, extracted.model.points[..]) }
   }
 
-  check_output(input, out)
+  saving.check_output(input, out)
   Extraction { model, gaps } = read_region(input, options)
   spots = ranking.hot_spots(model.points, options.top)
   contents = model_file.encode(model)
-  check_output(input, out)  // The work above can take minutes.
-  save_model(out, contents)
+  saving.check_output(input, out)  // The work above can take minutes.
+  saving.save_model(out, contents)
   io.write_stdout(report.describe(model, spots, gaps))
   if model.unknown_count() > 0 {
     return io.report(exit_incomplete, "gearcut: the model was saved, but some results are missing")
   }
 
   0
-}
-
-// Unlike io.save, this never writes in place. It refuses a name that a rename can't replace, such
-// as /dev/fd/3 or a terminal's.
-fn save_model(out: Path, contents: [u8]) {
-  claim never uses files except [files.read, file_changes.save_by_writer, Writer.add]
-  claim before file_changes.save_by_writer(path, _, _) { path == out }
-  claim before Writer.add(_, added) { added == contents and Writer.add never called }
-  claim if succeeds {
-    is_discarded(out) returned true
-      or (file_changes.save_by_writer returned _ and Writer.add returned _)
-  }
-
-  if is_discarded(out) { return }
-  file_changes.save_by_writer(out, (edit writer) => writer.add(contents))
-}
-
-fn is_discarded(path: Path) -> Bool {
-  io.stat(path) is some(named) and io.stat("/dev/null") is some(null) and named.is_same_file(null)
-}
-
-fn check_output(input: Path, out: Path) {
-  if io.is_same_file(input, out) { fail Refusal.out_is_input }
-  if is_result_file(out) { fail Refusal.out_is_results }
-  if is_printed_to(out) { fail Refusal.out_is_printed }
-}
-
-// /dev/null keeps nothing, so it can take both the model and the report.
-fn is_printed_to(path: Path) -> Bool {
-  not is_discarded(path)
-    and (io.is_same_file(path, "/dev/stdout") or io.is_same_file(path, "/dev/stderr"))
-}
-
-// One that's damaged, or still being written, counts too.
-fn is_result_file(path: Path) -> Bool {
-  peeking.open(path) is some(file) and peeking.begins_with(file, records.magic)
 }
 
 fn read_region(input: Path, options: Extract) -> Extraction {
@@ -276,35 +232,13 @@ spec fn is_overstressed(point: Point, options: PeakOptions) -> Bool {
     )
 }
 
-// A file that's already there may be a real analysis, so it's left alone.
-fn save_sample(out: Path, detail: sample.Detail) {
-  // The rename itself refuses a name that's taken, however late that happens.
-  claim before SaveBatch.stage(_, _, _, options, _) { options.overwrite == :nothing }
-  claim never uses files except [
-    files.read,
-    file_details.with_parent,
-    file_changes.save_many,
-    SaveBatch.stage,
-  ]
-
-  if io.exists(out) { fail io.error(out, :exists) }
-
-  // io.save_new would need the whole sample in memory.
-  as_new = SaveOptions { mode: 0o666, overwrite: :nothing }
-  file_details.with_parent(out, (folder, name) => {
-    file_changes.save_many((edit batch) => {
-      batch.stage(folder, name, as_new, add => sample.write(detail, add))
-    })
-  })
-}
-
 fn run(command: Command) -> u8 {
   match command {
     :info(results) => io.write_stdout(result_file.with_open(results.path(), info.describe))
     :extract(results, options) => return extract(results.path(), options.out.path(), options)
     :show(model, wanted) => show(model.path(), wanted)
     :peaks(model, options) => return list_peaks(model.path(), options)
-    :sample(options) => save_sample(options.out.path(), options.detail)
+    :sample(options) => saving.save_sample(options.out.path(), options.detail)
   }
 
   0
