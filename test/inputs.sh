@@ -1,5 +1,6 @@
 #!/bin/sh
-# Tests the output and exit codes of the built program, $PROGRAM. It runs in an empty folder.
+# Gives the built program the odd inputs that a simulated machine doesn't know: folders, pipes and
+# files that are larger than memory. Whatever -o names is tried in outputs.py.
 set -eu
 
 # Runs a command, saves what it prints in the files out and err, and checks its exit code.
@@ -29,36 +30,8 @@ mkfifo pipe
 expect_exit 1 "$PROGRAM" info pipe
 expect_text err "it's a pipe"
 
-# The result file is safe under any of its names.
-"$PROGRAM" sample -o gear.gsr --detail 1
-cp gear.gsr original
-ln -s gear.gsr soft
-ln gear.gsr hard
-for name in soft hard; do
-  expect_exit 1 "$PROGRAM" extract gear.gsr -o "$name" --case 1=1
-  expect_text err "would overwrite the result file"
-  expect_exit 1 "$PROGRAM" extract "$name" -o gear.gsr --case 1=1
-  expect_text err "would overwrite the result file"
-done
-cmp gear.gsr original
-
-# The model can't share a file or a pipe with what's printed, under any name.
-ln -s out to_out
-for name in /dev/stdout /dev/fd/1 out to_out /dev/stderr /dev/fd/2 err; do
-  expect_exit 1 "$PROGRAM" extract gear.gsr -o "$name" --case 3=1
-  expect_text err "--out is also where the report or a message goes"
-done
-for name in /dev/stdout /dev/stderr; do
-  "$PROGRAM" extract gear.gsr -o "$name" --case 3=1 2>&1 | cat > piped
-  expect_text piped "--out is also where the report or a message goes"
-done
-
-# Either can be thrown away, or both.
-expect_exit 0 "$PROGRAM" extract gear.gsr -o /dev/null --case 1=1
-expect_text out "Von Mises"
-"$PROGRAM" extract gear.gsr -o /dev/null --case 1=1 > /dev/null 2>&1
-
 # A file of the wrong kind is refused, even if it's larger than memory. These take no disk space.
+"$PROGRAM" sample -o gear.gsr --detail 1
 cp gear.gsr huge.gsr
 truncate -s 1T huge.gsr
 truncate -s 1T huge.zeros
@@ -72,8 +45,6 @@ for name in huge.gsr huge.zeros; do
   expect_exit 1 "$PROGRAM" peaks "$name"
   expect_text err "isn't a model"
 done
-expect_exit 1 "$PROGRAM" extract gear.gsr -o huge.gsr --case 1=1
-expect_text err "would overwrite a result file"
 rm huge.gsr huge.zeros
 
 # A model can come through a pipe.
