@@ -1,34 +1,19 @@
 #!/usr/bin/env python3
-"""Compares the built program with a slow, plain model that works on the whole mesh.
+"""Compares the built program's answers with a slow, plain model that works on the whole mesh.
 
-The files are written from FORMAT.md alone. They mix all four shapes, in shuffled order and under
-scattered numbers, and the larger one is longer than the blocks that the program reads.
+`compare` runs extract once, and each `check_` function compares one part of what comes of it. The
+largest meshes are longer than the blocks that the program reads.
 """
 import csv
 import itertools
 import math
-import os
 import random
-import struct
-import subprocess
-from collections import Counter, defaultdict, namedtuple
+from collections import Counter, defaultdict
 from functools import cache
 
-Element = namedtuple("Element", "number part material corners")  # The corners are positions.
+from analyses import make_analysis, minus, run, save
 
-CUBE = [(0, 0, 0), (2, 0, 0), (2, 2, 0), (0, 2, 0), (0, 0, 2), (2, 0, 2), (2, 2, 2), (0, 2, 2)]
-CUBE_SIDES = [(0, 1, 2, 3), (4, 5, 6, 7), (0, 1, 5, 4), (1, 2, 6, 5), (2, 3, 7, 6), (3, 0, 4, 7)]
-FILLINGS = [
-    [CUBE],
-    [[CUBE[i] for i in wedge] for wedge in [(0, 1, 2, 4, 5, 6), (0, 3, 2, 4, 7, 6)]],
-    [[CUBE[i] for i in side] + [(1, 1, 1)] for side in CUBE_SIDES],
-    [[CUBE[i] for i in (0, a, b, 6)] for a, b in [(1, 2), (3, 2), (3, 7), (4, 7), (4, 5), (1, 5)]],
-]
 COMPONENTS = ["xx", "yy", "zz", "xy", "yz", "zx"]
-
-
-def minus(a, b):
-    return tuple(p - q for p, q in zip(a, b))
 
 
 def height(plane, point):
@@ -82,50 +67,6 @@ def severity_of(formula, stress):
     return formula(stress) if formula(stress) >= 1e-6 * max(map(abs, stress)) else 0
 
 
-def make_analysis(rng, width, start=0):
-    solids = []
-    for origin in itertools.product(range(-start, -start - 2 * width, -2), repeat=3):
-        group = (rng.choice([4, 4, 9]), rng.choice([1, 1, 4]))
-        for solid in rng.choice(FILLINGS):
-            solids.append((*group, [minus(corner, origin) for corner in solid]))
-    rng.shuffle(solids)
-    elements = [Element(n, *solid) for n, solid in zip(rng.sample(range(2**32), len(solids)), solids)]
-    positions = sorted({corner for element in elements for corner in element.corners})
-    rng.shuffle(positions)
-    nodes = dict(zip(positions, rng.sample(range(2**32), len(positions))))
-    cases = {}
-    for number, gap_rate in [(30, 0), (7, 0.02), (12, 0), (5, 0.001)]:
-        cases[number] = {
-            element.number: None if rng.random() < gap_rate else [rng.randint(-999, 999) for _ in range(6)]
-            for element in elements
-        }
-    return nodes, elements, cases
-
-
-def save(nodes, elements, cases, unwritten=()):
-    """Puts a load case that was never written at each of the `unwritten` rows."""
-    blocks = [
-        struct.pack("<I32s", number, b"a load")
-        + b"".join(struct.pack("<B6f", result is not None, *(result or [77] * 6)) for result in results.values())
-        for number, results in cases.items()
-    ]
-    for row in unwritten:
-        blocks.insert(row, bytes(36 + 25 * len(elements)))
-    rows = {position: row for row, position in enumerate(nodes)}
-    with open("in.gsr", "wb") as file:
-        file.write(struct.pack("<8s3I", b"GEARSTR1", len(nodes), len(elements), len(blocks)))
-        for position, number in nodes.items():
-            file.write(struct.pack("<I3f", number, *position))
-        for element in elements:
-            corners = [rows[corner] for corner in element.corners]
-            file.write(struct.pack("<12I", *element[:3], len(corners), *(corners + [2**32 - 1] * 4)[:8]))
-        file.writelines(blocks)
-
-
-def run(*arguments):
-    return subprocess.run([os.environ["PROGRAM"], *arguments], capture_output=True, text=True)
-
-
 def table(name):
     shown = run("show", "out.gsm", name)
     assert shown.returncode == 0, shown.stderr
@@ -150,52 +91,106 @@ def expected_values(nodes, elements, cases, factors):
     return values
 
 
-def check(nodes, elements, cases, factors, options, is_inside):
+def compare(analysis, factors, options, is_inside):
+    """The analysis has to be saved already. `is_inside` says which elements the options should keep."""
+    nodes, elements, cases = analysis
     arguments = options.split() + [f"--case={case}={factor}" for case, factor in factors.items()]
     extracted = run("extract", "in.gsr", "-o", "out.gsm", *arguments)
+
     inside = [element for element in elements if is_inside(element)]
     everywhere = expected_values(nodes, elements, cases, factors)
     places = {(nodes[c], e.part, e.material) for e in inside for c in e.corners}
-    known = [place for place in places if everywhere[place] is not None]
+    stresses = {place: everywhere[place] for place in places}
+    known = {place: stress for place, stress in stresses.items() if stress is not None}
     assert extracted.returncode == (0 if len(known) == len(places) else 3), extracted
 
-    # The factors are exact in binary, so the components have to match to the last bit.
-    points = table("points")
-    place_at = [(int(row["node"]), int(row["part"]), int(row["material"])) for row in points]
-    assert sorted(place_at) == sorted(places)
-    for place, row in zip(place_at, points):
-        assert nodes[tuple(float(row[axis]) for axis in "xyz")] == place[0]
-        if everywhere[place] is None:
+    points, faces = table("points"), table("faces")
+    check_points(nodes, stresses, points)
+    check_elements(nodes, inside, points, table("elements"))
+    check_faces(nodes, elements, inside, faces)
+    check_ranking(nodes, known, extracted.stdout)
+    check_warning(nodes, elements, cases, factors, places, len(places) - len(known), extracted.stdout)
+
+    on_cuts = {node for row in faces if row["kind"] == "cut" for node in numbers(row["nodes"])}
+
+    # Finding every point's zone on its own would take too long in the largest regions.
+    if len(places) < 1000:
+        check_peaks(nodes, inside, known, on_cuts, extracted)
+    check_allowables(stresses, on_cuts)
+
+
+def place_of(point):
+    return int(point["node"]), int(point["part"]), int(point["material"])
+
+
+def check_points(nodes, stresses, points):
+    """The factors are exact in binary, so the components have to match to the last bit."""
+    assert sorted(map(place_of, points)) == sorted(stresses)
+    for row in points:
+        assert nodes[tuple(float(row[axis]) for axis in "xyz")] == int(row["node"])
+        stress = stresses[place_of(row)]
+        if stress is None:
             assert all(row[name] == "NaN" for name in COMPONENTS + ["von_mises"]), row
         else:
-            assert [float(row[name]) for name in COMPONENTS] == everywhere[place], row
-            assert math.isclose(float(row["von_mises"]), von_mises(everywhere[place]), rel_tol=1e-12)
+            assert [float(row[name]) for name in COMPONENTS] == stress, row
+            assert math.isclose(float(row["von_mises"]), von_mises(stress), rel_tol=1e-12)
 
-    for element, row in zip(inside, table("elements"), strict=True):
+
+def check_elements(nodes, inside, points, rows):
+    place_at = [place_of(point) for point in points]
+    for element, row in zip(inside, rows, strict=True):
         assert [int(row[name]) for name in ["element", "part", "material"]] == list(element[:3])
         assert numbers(row["nodes"]) == [nodes[corner] for corner in element.corners]
         assert [place_at[at] for at in numbers(row["points"])] == [
             (nodes[corner], element.part, element.material) for corner in element.corners
         ]
 
-    check_faces(nodes, elements, inside)
 
-    worst = sorted(known, key=lambda place: (-von_mises(everywhere[place]), place))[:10]
+def check_faces(nodes, elements, inside, rows):
+    in_model = Counter(face for element in elements for face in faces_of(element))
+    in_region = Counter(face for element in inside for face in faces_of(element))
+    expected = Counter(
+        (element.number, face, "surface" if in_model[face] == 1 else "cut")
+        for element in inside for face in faces_of(element) if in_region[face] == 1
+    )
     positions = {number: position for position, number in nodes.items()}
-    listed = [line.split() for line in extracted.stdout.splitlines() if line.lstrip()[:1].isdigit()]
+    centers = {element.number: center(element) for element in inside}
+    found = Counter()
+    for row in rows:
+        corners = [positions[number] for number in numbers(row["nodes"])]
+        found[int(row["element"]), frozenset(corners), row["kind"]] += 1
+        for start in range(len(corners)):
+            assert height(corners[start:] + corners[:start], centers[int(row["element"])]) < 0, row
+    assert found == expected
+
+
+def check_ranking(nodes, stresses, report):
+    worst = sorted(stresses, key=lambda place: (-von_mises(stresses[place]), place))[:10]
+    positions = {number: position for position, number in nodes.items()}
+    listed = [line.split() for line in report.splitlines() if line.lstrip()[:1].isdigit()]
     assert listed == [
-        [str(rank), "%.6g" % von_mises(everywhere[place]), *map(str, place + positions[place[0]])]
+        [str(rank), "%.6g" % von_mises(stresses[place]), *map(str, place + positions[place[0]])]
         for rank, place in enumerate(worst, 1)
-    ], extracted.stdout
+    ], report
 
-    check_warning(nodes, elements, cases, factors, places, len(places) - len(known), extracted.stdout)
 
-    on_cuts = {node for row in table("faces") if row["kind"] == "cut" for node in numbers(row["nodes"])}
-
-    # Finding every point's zone on its own would take too long in the largest regions.
-    if len(places) < 1000:
-        check_peaks(nodes, inside, {place: everywhere[place] for place in known}, on_cuts, extracted)
-    check_allowables({place: everywhere[place] for place in places}, on_cuts)
+def check_warning(nodes, elements, cases, factors, places, unknown_count, report):
+    """Each load case is blamed for just the elements that it lacks, and that meet at a point."""
+    needed = [e.number for e in elements if any((nodes[c], e.part, e.material) in places for c in e.corners)]
+    expected = []
+    for case in factors:
+        lacking = [str(number) for number in needed if cases[case][number] is None]
+        if lacking:
+            count = f"{len(lacking):,} element" + "s" * (len(lacking) > 1)
+            listed = lacking[:10] + ["..."] * (len(lacking) > 10)
+            expected.append(f"Case {case} has no result for {count}: {', '.join(listed)}")
+    if expected:
+        expected[:0] = [
+            f"INCOMPLETE: results are missing for {unknown_count:,} of {len(places):,} points.",
+            "They have no value and aren't ranked, so the true peak may be higher.",
+        ]
+    warning = itertools.dropwhile(lambda line: not line.startswith("INCOMPLETE"), report.splitlines())
+    assert list(warning) == expected, report
 
 
 def check_peaks(nodes, inside, stresses, on_cuts, extracted):
@@ -272,85 +267,43 @@ def check_allowables(stresses, on_cuts):
             assert judged.returncode == (4 if fails else 3 if lacking else 0), judged
 
 
-def check_warning(nodes, elements, cases, factors, places, unknown_count, report):
-    """Each load case is blamed for just the elements that it lacks, and that meet at a point."""
-    needed = [e.number for e in elements if any((nodes[c], e.part, e.material) in places for c in e.corners)]
-    expected = []
-    for case in factors:
-        lacking = [str(number) for number in needed if cases[case][number] is None]
-        if lacking:
-            count = f"{len(lacking):,} element" + "s" * (len(lacking) > 1)
-            listed = lacking[:10] + ["..."] * (len(lacking) > 10)
-            expected.append(f"Case {case} has no result for {count}: {', '.join(listed)}")
-    if expected:
-        expected[:0] = [
-            f"INCOMPLETE: results are missing for {unknown_count:,} of {len(places):,} points.",
-            "They have no value and aren't ranked, so the true peak may be higher.",
-        ]
-    warning = itertools.dropwhile(lambda line: not line.startswith("INCOMPLETE"), report.splitlines())
-    assert list(warning) == expected, report
-
-
-def check_faces(nodes, elements, inside):
-    in_model = Counter(face for element in elements for face in faces_of(element))
-    in_region = Counter(face for element in inside for face in faces_of(element))
-    expected = Counter(
-        (element.number, face, "surface" if in_model[face] == 1 else "cut")
-        for element in inside for face in faces_of(element) if in_region[face] == 1
-    )
-    positions = {number: position for position, number in nodes.items()}
-    centers = {element.number: center(element) for element in inside}
-    found = Counter()
-    for row in table("faces"):
-        corners = [positions[number] for number in numbers(row["nodes"])]
-        found[int(row["element"]), frozenset(corners), row["kind"]] += 1
-        for start in range(len(corners)):
-            assert height(corners[start:] + corners[:start], centers[int(row["element"])]) < 0, row
-    assert found == expected
-
-
 def in_sector(element):
     x, y, _ = minus(center(element), (1.1, 2.9, 0))
     return 0.5 <= math.hypot(x, y) <= 9 and abs(math.degrees(math.atan2(y, x))) <= 50
 
 
-for seed, width in enumerate([3, 4, 14]):
+def compare_regions(seed, width):
     analysis = make_analysis(random.Random(seed), width)
     save(*analysis)
-    check(*analysis, {30: 1}, "", lambda element: True)
+    compare(analysis, {30: 1}, "", lambda element: True)
 
     # Case 5 has so few gaps that the ten which are named come from several blocks.
-    check(*analysis, {5: 1, 7: -2, 30: 0.5}, "--part 4 --part 9", lambda element: True)
-    check(*analysis, {12: -0.5, 7: 0, 30: 2.25}, "--part 4 --z 0:3",
-          lambda element: element.part == 4 and center(element)[2] <= 3)
-    check(*analysis, {7: 1.5, 12: 1}, "--x 1:3 --y 2.5:5",
-          lambda element: 1 <= center(element)[0] <= 3 and 2.5 <= center(element)[1] <= 5)
-    check(*analysis, {12: 3, 30: -3}, "--axis 1.1,2.9 --radius 0.5:9 --angle 310:50 --material 1",
-          lambda element: element.material == 1 and in_sector(element))
+    compare(analysis, {5: 1, 7: -2, 30: 0.5}, "--part 4 --part 9", lambda element: True)
+    compare(analysis, {12: -0.5, 7: 0, 30: 2.25}, "--part 4 --z 0:3",
+            lambda element: element.part == 4 and center(element)[2] <= 3)
+    compare(analysis, {7: 1.5, 12: 1}, "--x 1:3 --y 2.5:5",
+            lambda element: 1 <= center(element)[0] <= 3 and 2.5 <= center(element)[1] <= 5)
+    compare(analysis, {12: 3, 30: -3}, "--axis 1.1,2.9 --radius 0.5:9 --angle 310:50 --material 1",
+            lambda element: element.material == 1 and in_sector(element))
 
-# A mesh on every side of the origin, which is where the axis is by default.
-nodes, elements, cases = analysis = make_analysis(random.Random(3), 14, start=-14)
-save(*analysis)
-check(*analysis, {30: 1, 5: 1}, "--angle 180.1:270 --z=-9:-1",
-      lambda element: center(element)[0] <= 0 and center(element)[1] < 0 and -9 <= center(element)[2] <= -1)
-check(*analysis, {12: 1}, "--angle 45:45", lambda element: center(element)[0] == center(element)[1] > 0)
 
-# Load cases that were never written change nothing, but one byte in any block makes a real case 0.
-save(*analysis, unwritten=[0, 2, 3, 7])
-check(*analysis, {5: 1, 7: -2, 30: 0.5, 12: 1}, "--x 1:3", lambda element: 1 <= center(element)[0] <= 3)
-assert run("info", "in.gsr").stdout.endswith("   5  a load\n\nLoad cases never written: 4\n")
-for from_end in [1, 25 * len(elements) // 2, 25 * (len(elements) - 4096), 25 * (len(elements) - 4096) + 1]:
-    save(*analysis, unwritten=[0, 5])
-    with open("in.gsr", "r+b") as file:
-        file.seek(-from_end, os.SEEK_END)
-        file.write(b"\1")
-    assert run("info", "in.gsr").stdout.endswith("   5  a load\n   0\n\nLoad cases never written: 1\n")
+def compare_around_origin():
+    """The mesh is on every side of the origin, which is where the axis is by default."""
+    analysis = make_analysis(random.Random(3), 14, start=-14)
+    save(*analysis)
+    compare(analysis, {30: 1, 5: 1}, "--angle 180.1:270 --z=-9:-1",
+            lambda element: center(element)[0] <= 0 and center(element)[1] < 0 and -9 <= center(element)[2] <= -1)
+    compare(analysis, {12: 1}, "--angle 45:45", lambda element: center(element)[0] == center(element)[1] > 0)
 
-# A number that's used twice is refused, however far apart the two are.
-for kind, number, damaged in [
-    ("element", elements[0].number, (nodes, elements[:-1] + [elements[-1]._replace(number=elements[0].number)])),
-    ("node", [*nodes.values()][0], ({**nodes, [*nodes][-1]: [*nodes.values()][0]}, elements)),
-]:
-    save(*damaged, cases)
-    refused = run("extract", "in.gsr", "-o", "out.gsm", "--case=30=1", "--x=1:3")
-    assert refused.returncode == 1 and refused.stderr.endswith(f"more than one {kind} {number}\n"), refused
+
+def compare_with_unwritten_cases():
+    """Load cases that were never written change no answer."""
+    analysis = make_analysis(random.Random(3), 14, start=-14)
+    save(*analysis, unwritten=[0, 2, 3, 7])
+    compare(analysis, {5: 1, 7: -2, 30: 0.5, 12: 1}, "--x 1:3", lambda element: 1 <= center(element)[0] <= 3)
+
+
+for seed, width in enumerate([3, 4, 14]):
+    compare_regions(seed, width)
+compare_around_origin()
+compare_with_unwritten_cases()
