@@ -39,8 +39,7 @@
 - Two elements share a face if it has the same nodes in both, even if they're of different parts.
   Two triangles against one quadrilateral don't, so all three are listed as `surface`, even deep
   inside a part.
-- The "overall severity" of SPEC.md is the von Mises stress. `extract` ranks by it, and lists ten
-  points by default.
+- `extract` lists ten points unless it's given `--top`.
 - The report names up to ten missing elements for each load case, and counts them all. It includes
   neighbors outside the region, if a point's value depends on them.
 

@@ -1,18 +1,25 @@
 # gearcut
-Cuts one region, such as a gear tooth, out of a large stress analysis. It combines load cases with
-your factors, averages them at the nodes within each part and material, saves a compact model with
-its outer faces, and lists the most highly stressed places. From that model, it can then list each
-separate peak once. FORMAT.md describes the file it reads.
+A gearbox's stress analysis makes a huge result file, and a designer often cares about only one gear
+tooth. `gearcut` cuts that region out of the file. It combines the load cases with your factors,
+averages them at the nodes within each part and material, and saves a compact model with its outer
+faces. From that model, it lists each peak of stress once, and says whether each material stays
+within the stress that you allow it. FORMAT.md describes the result file.
 
-Build it with `stet build -o gearcut`, and try it on a made-up gear:
+## From a result file to a verdict
+Build the program. Then have it make up a result file for a gear with 24 teeth, so that you have one
+to try. `info` lists a file's parts, materials and load cases.
 
+    stet build -o gearcut
     ./gearcut sample -o gear.gsr
     ./gearcut info gear.gsr
-    ./gearcut extract gear.gsr -o tooth.gsm --part 2 --angle -7.5:7.5 --case 1=1.5 --case 2=1 --top 3
-    ./gearcut peaks tooth.gsm --by compression --drop 50
-    ./gearcut show tooth.gsm points > points.csv
 
-`info` lists the parts, materials and load cases. `extract` prints:
+The teeth are in part 2, whose core is material 2 and whose hardened layer is material 3. Load case
+1 is the load on a tooth, and case 2 is a press fit. Cut out the tooth that points along x, under
+1.5 times the tooth load plus the press fit:
+
+    ./gearcut extract gear.gsr -o tooth.gsm --part 2 --angle -7.5:7.5 --case 1=1.5 --case 2=1 --top 3
+
+That saves the model as `tooth.gsm`, and lists the three points with the highest von Mises stress:
 
     Region: 336 elements, 588 points, 328 outer faces (96 cut)
     Loads: 1.5 * case 1 (tooth load) + 1 * case 2 (press fit)
@@ -22,13 +29,33 @@ Build it with `stet build -o gearcut`, and try it on a made-up gear:
        2    628.194  100230     2         3  42.9079  -2.81233  16.6667
        3     610.96  100595     2         3  42.9079   2.81233       20
 
-The first two of those are the same place. `peaks` lists each place once:
+The first two of those are side by side, so they're really the same place. `peaks` lists each place
+once, and gives the verdict. Here, material 3 is allowed a tension of 700, and material 2 of 30:
+
+    ./gearcut peaks tooth.gsm --by tension --allow 3=700 --allow 2=30
+
+It prints:
 
     Peaks: 2
 
-    Rank  Compression    Node  Part  Material        x         y   z  Zone  Notes
-       1       721.79  100231     2         3  42.9079  -2.81233  20    59      -
-       2      63.8441  100217     2         2  38.9165  -2.55072  20    47    cut
+    Rank  Tension    Node  Part  Material        x        y   z  Zone  Notes
+       1  691.992  100595     2         3  42.9079  2.81233  20     3      -
+       2   33.539  100581     2         2  38.9165  2.55072  20    12      -
+
+    Material 3: highest 691.992, allowed 700, PASS
+    Material 2: highest 33.539, allowed 30, FAIL
+
+The hardened layer passes and the core fails, so the command also says on standard error that a
+stress is above what's allowed, and exits with 4. Before you rely on a `PASS`, read
+[Limits](#limits).
+
+| Exit code | Means |
+|-|-|
+| 0 | The command succeeded |
+| 1 | It failed, and says why |
+| 2 | The command line is wrong |
+| 3 | `extract` saved a model, or `peaks` read one, in which some points have no value |
+| 4 | `peaks` found a material above its allowed stress, whether or not values are missing |
 
 ## Choosing a region
 An element is kept if it meets every option that you give. It's judged by its center, and a range
@@ -45,7 +72,8 @@ The axis is parallel to z, and goes through the origin unless you give `--axis X
 
 ## The model
 A *point* is a node as one part and material sees it, so a node on a border is several points, each
-with its own stress. `show MODEL TABLE` prints one of four tables as CSV.
+with its own stress. `show` prints one of a model's four tables as CSV, as in
+`./gearcut show tooth.gsm points > points.csv`.
 
 | Table | Has |
 |-|-|
@@ -58,24 +86,16 @@ If an element has no result in one of your load cases, its points have no value.
 and aren't ranked, and the report says which results are missing.
 
 A model has a checksum, and `peaks` and `show` refuse one in which a byte has changed. Models that
-were saved before there was a checksum still open, but they can't be checked, and nor can result
-files. In those, damage that leaves a valid number gives a wrong stress with no warning. To protect
-an older model, extract it again.
-
-The exit code is 0 for success, 1 for a failure, 2 for a wrong command line, and 3 if `extract`
-saved a model, or `peaks` read one, in which some points have no value. It's 4 if `peaks` finds a
-material above its allowed stress, whether or not values are missing.
+were saved before there was a checksum still open.
 
 ## When a solver stops early
 You can use the load cases that it finished. One whose every byte is zero was never written, and has
 no number, so `--case` can't name it. `info` leaves those out of its table, and ends with their
 count, as in `Load cases never written: 2`.
 
-A single result that was cut off partway can't be told from a true one. The components that the
-solver didn't reach are read as zero, with no warning, so take care with the case that it stopped in.
-
 ## Peaks
-`peaks MODEL` reads a saved model, and writes no file.
+`peaks MODEL` reads a saved model, and writes no file. A *measure* is a formula that turns a point's
+six components into one number, which is that point's *severity*.
 
 | Option | Sets | Default |
 |-|-|-|
@@ -86,9 +106,10 @@ solver didn't reach are read as zero, with no warning, so take care with the cas
 
 Two points are neighbors if they're corners of one element. A point's *zone* is all that can be
 reached from it, neighbor by neighbor, through points that have a value no more than PERCENT below
-its own. So a zone stays within one part and material. A *peak* has a measure above 0, and ranks
-first in its own zone. A ridge, a plateau or a ripple gives one peak, and two spots are separate
-only if the stress dips between them.
+its own. So a zone stays within one part and material. A *peak* has a severity above 0, and ranks
+first in its own zone. Two places are separate peaks only if the stress dips between them by more
+than PERCENT, so a ridge, a plateau or a small ripple usually gives one. But at `--drop 0`, rounding
+in the mean can split a plateau into many peaks. A tiny drop, such as `1e-9`, joins them again.
 
 `Zone` is the number of points in the zone, and a tiny one warns of a coarse mesh. `Notes` has `cut`
 if the zone has a node on a cut face, beyond which the stress may climb, and `missing` if it's next
@@ -98,10 +119,6 @@ to a point with no value. If any point of the model has no value, the report end
 `--allow` checks every point of a material, in any part, by the measure that `--by` chooses. So
 `--top` and `--drop` make no difference to it, and it makes none to the peaks. After the peaks, each
 material that you name gets a line, in your order.
-`./gearcut peaks tooth.gsm --by tension --allow 3=700 --allow 2=30` ends with:
-
-    Material 3: highest 691.992, allowed 700, PASS
-    Material 2: highest 33.539, allowed 30, FAIL
 
 | Verdict | Means | Exit code |
 |-|-|-|
@@ -109,14 +126,33 @@ material that you name gets a line, in your order.
 | `INCOMPLETE` | It isn't, but some of the material's points have no value, and they could be | 3, unless another material fails |
 | `PASS` | Every point of the material has a value, and none is above the allowed stress | 0, unless another material fails or has points with no value |
 
-`highest` is the largest measure among the material's points that have a value, or `NaN` if none
+`highest` is the largest severity among the material's points that have a value, or `NaN` if none
 has. A material that the model doesn't have is refused, with exit code 1 and no report.
 
 A verdict is only about the region that you extracted. So after the verdicts, again in your order, a
 material that doesn't fail gets a warning if its `highest` is above 0, and any of its points with
-that measure is at a node of a cut face, of any part or material. The exit code stays the same.
+that severity is at a node of a cut face, of any part or material. The exit code stays the same.
 
     CUT: material 3 is highest on a cut face, and may be higher beyond it.
+
+## Limits
+Nothing warns you of these, so keep them in mind.
+
+- **A verdict judges the averaged points, so a single element can be above the allowed stress.** The
+  tooth above passes `--allow 3=650` at 646.136, though its element 500114 is at 654.526.
+- **A `PASS` says nothing of the stress beyond a cut.** The stress can be higher there even without
+  a `CUT` line, which is only for a cut where the material is at its highest.
+- **A cut is noted only where two elements shared a whole face.** It isn't noted along a joint with
+  no shared nodes, such as a tied contact, or between a quadrilateral and two triangles.
+- **At exactly the allowed stress, rounding in the severity can give either verdict.**
+- **An element that's there twice, under two numbers, has no outer faces,** since each copy shares
+  them with the other. Both count in the mean.
+- **A single result that a solver cut off partway can't be told from a true one.** The components
+  that it didn't reach are read as zero, so take care with the load case that it stopped in.
+- **Result files and older models have no checksum.** In those, damage that leaves a valid number
+  gives a wrong stress. To protect an older model, extract it again.
+- **An interrupted save can leave a hidden, partial file,** such as `.tooth.gsm.….saving~`, until
+  the next save to that name removes it. Your old model stays whole.
 
 ## Size
 The node table is held in memory, the elements are streamed, and only the results near the region

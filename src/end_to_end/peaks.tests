@@ -126,6 +126,25 @@ test "peaks exits with 2 for a wrong option" with scenarios {
   })
 }
 
+test "README.md's verdict on the sample tooth is as it's shown there" with scenarios {
+  stdout = """
+    Peaks: 2
+
+    Rank  Tension    Node  Part  Material        x        y   z  Zone  Notes
+       1  691.992  100595     2         3  42.9079  2.81233  20     3      -
+       2   33.539  100581     2         2  38.9165  2.55072  20    12      -
+
+    Material 3: highest 691.992, allowed 700, PASS
+    Material 2: highest 33.539, allowed 30, FAIL
+
+    """
+  with_gearcut(() => {
+    expect extract_tooth("--top 3").exit_code == 0
+    expect run_command("peaks tooth.gsm --by tension --allow 3=700 --allow 2=30")
+      == CommandResult { exit_code: 4, stdout, stderr: above_allowed }
+  })
+}
+
 test "peaks judges the sample tooth's materials, whatever it lists" with scenarios {
   with_table = """
     Peaks: 2
