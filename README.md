@@ -164,50 +164,115 @@ to its end, to be sure of that.
 any drop. A million elements in shuffled order took 4 to 6 seconds.
 
 ## What's proved, and what's tested
-The rules in the two tables are proved for every input, in 64-bit floats with their rounding. The
-proofs are about the answers that are given, and don't rule out a crash or the refusal of a sound
-file. These jobs, which many of the rules rely on, are only tested:
+Where this page says that a rule is proved, it holds for every input, in 64-bit floats with their
+rounding. The proofs are about the answers that are given. They don't rule out a crash, or the
+refusal of a sound file.
+
+### The four promises
+SPEC.md makes four promises. The heart of each is proved, and the work around it is only tested.
+
+1. **Components are combined before any severity is calculated.** It's proved that each component of
+   an element's stress is the sum of its results times their factors, that a point's stress is a
+   mean by component, and that the severity that's ranked or judged comes from that mean. Fetching
+   the right results and factors, and keeping each sum with its element, are only tested.
+2. **Values are never averaged across different parts or materials.** It's proved that each point's
+   stress is the mean of just the elements of its own part and material that meet at its node. That
+   covers the elements that were read. That they include all of the region's neighbors is only
+   tested.
+3. **The original node and element numbers can be recovered.** It's proved that the model has each
+   selected element, with its original number and its nodes' numbers, and no others. It has one
+   point for each node, part and material among their corners, at that corner's position, and no
+   others. Selecting the elements is only tested, and that a node has only one position is checked
+   as the file is read.
+4. **A missing result is never treated as zero.** It's proved that a result is read as missing
+   exactly if it isn't marked as present, or has a NaN or an infinity in it. An element's stress is
+   then missing exactly if one of its results is, even at a factor of 0, and a point has no value
+   exactly if one of its elements has none. Reading a result's six values is only tested, and one
+   that was cut off partway can't be seen to be missing.
+
+### Jobs that are only tested
+Many of the proved rules, above and below, rely on these jobs, which are only tested:
 
 - Reading the command line, finding the records in a result file, and reading a saved model.
 - Telling which load cases were never written.
-- Working out von Mises and the other measures, including when a tiny one counts as 0.
+- Working out a severity by each measure, including when a tiny one counts as 0.
 - Printing the reports, verdicts, tables and messages.
 - Passing the exit code that a command chose on to your shell.
 
-| Proved of `extract` and `sample` | Where the proof stops |
-|-|-|
-| A result is read as missing exactly if it isn't marked as present, or has a NaN or an infinity in it | Reading its six values is only tested |
-| Each component of an element's stress is the sum of its results times their factors. The stress is missing exactly if one of the results is, even at a factor of 0 | Fetching the right results and factors, and keeping the sum with its element, are only tested |
-| Each point's stress is the mean, by component, of just the elements of its own part and material that meet at its node. It has no value exactly if one of them has none | This covers the elements that were read. That they include all of the region's neighbors is only tested |
-| The model has each selected element, with its original number and its nodes' numbers, and no others | Selecting them is only tested |
-| The model has one point for each node, part and material among those elements' corners, at that corner's position, and no others | That a node has only one position is checked as the file is read |
-| The model's faces are exactly the sides that no other element of the region shares, each with its own element's points. A face is a `cut` exactly if an element that was read, but left out, shares it | Which corners make each shape's sides, and which way a face runs, are only tested |
-| `extract` lists as many points as you asked for, or all that have a value if those are fewer. They're in order, with ties by node, part and material. None is listed twice, and none with a value that's left off is worse than one that's listed | |
-| Every element that has no stress is recorded as missing in some load case. Of the elements recorded for a case, the warning counts just those that leave a point without a value | Recording an element under the right case is only tested |
-| `extract` saves only after it has read the result file without a failure, and has then checked that the output isn't that result file or any other | Recognizing another result file is only tested. One that takes the name during the save itself is replaced |
-| Unless it stops with an error, `extract` has saved exactly the model that it built. It then chooses exit code 3 if a point has no value, and otherwise 0 | Nothing is saved if the output is `/dev/null`, and recognizing that is only tested |
-| `extract` writes only by a call that fills a new file and then renames it | That this keeps the old model whole, and refuses a terminal or a name such as `/dev/fd/3`, is only tested |
-| If any one byte of a model that it saves is changed, those bytes are never read as a model | That `peaks` and `show` then exit with 1 and print nothing is only tested, and so is opening a sound model, old or new. Damage to several bytes is very likely to be caught, but not certain |
-| No command but `extract` and `sample` writes a file, and `sample` saves in a way that refuses a name that's taken | Some disks have neither hard links nor a rename that can refuse. There, a file that takes the name at the last moment is replaced |
+### What's proved of a verdict
+- Each material of `--allow` is judged once, in your order, and `highest` is the largest severity
+  among its points that have a value. If the model lacks one of the materials, no report is printed.
+  That `--allow` leaves the rest of the report alone is only tested.
+- A material fails exactly if one of its points is above the allowed stress. It passes exactly if
+  all of them have a value and none is above it. This is about the computed severities of the
+  model's points, so the [limits](#limits) above apply.
+- A material is marked for a `CUT` line exactly if it doesn't fail, its `highest` is above 0, and
+  one of its points with that severity is at a node of a cut face.
+- Unless it stops with an error, `peaks` chooses exit code 4 if any point is above its material's
+  allowed stress, whatever `--top` and `--drop` are. Otherwise it chooses 3 if a point has no value,
+  and else 0.
 
-| Proved of `peaks` | Where the proof stops |
-|-|-|
-| It counts just the points that are peaks by the definition above, with your `--by` and `--drop`. It lists the first `--top` of them in order, with ties by node, part and material, and each has exactly its own zone | Whether one value is within PERCENT of another is only tested |
-| No hot place is hidden. Unless `--top` is 0, every point with a measure above 0 has a listed peak at least as high in its zone, or is no higher than the last one listed | |
-| No place is listed twice: two peaks' zones never share a point | |
-| A zone has only points that have a value, and that are of its peak's part and material. It's noted as `cut` exactly if one of its nodes is on a cut face, and as `missing` exactly if one of its points has a neighbor with no value | |
-| Each material of `--allow` is judged once, in your order, and `highest` is the largest measure among its points that have a value. If the model lacks one of the materials, no report is printed | That the output without `--allow` is unchanged is only tested |
-| A material fails exactly if one of its points is above the allowed stress. It passes exactly if all of them have a value and none is above it | Only the model's points are judged, so a `PASS` says nothing of the stress beyond a cut. At exactly the allowed stress, rounding in the measure can give either verdict |
-| A material is marked for a `CUT` line exactly if it doesn't fail, its `highest` is above 0, and one of its points with that measure is at a node of a cut face | The stress can also be higher beyond a cut where it isn't the region's highest |
-| Unless it stops with an error, `peaks` chooses exit code 4 if any point is above its material's allowed stress, whatever `--top` and `--drop` are. Otherwise it chooses 3 if a point has no value, and else 0 | |
+### What's proved of the peaks
+- `peaks` counts just the points that are peaks by the definition above, with your `--by` and
+  `--drop`. It lists the first `--top` of them in order, with ties by node, part and material, and
+  each has exactly its own zone. Whether one value is within PERCENT of another is only tested.
+- No hot place is hidden. Unless `--top` is 0, every point with a severity above 0 has a listed peak
+  at least as high in its zone, or is no higher than the last one listed.
+- No place is listed twice, since two peaks' zones never share a point.
+- A zone has only points that have a value, and that are of its peak's part and material. It's noted
+  as `cut` exactly if one of its nodes is on a cut face, and as `missing` exactly if one of its
+  points has a neighbor with no value.
 
+### What else is proved of `extract`
+- The model's faces are exactly the sides that no other element of the region shares, each with its
+  own element's points. A face is a `cut` exactly if an element that was read, but left out, shares
+  it. Which corners make each shape's sides, and which way a face runs, are only tested.
+- `extract` lists as many points as you asked for, or all that have a value if those are fewer.
+  They're in order, with ties by node, part and material. None is listed twice, and none with a
+  value that's left off is worse than one that's listed.
+- Every element that has no stress is recorded as missing in some load case. Of the elements that
+  are recorded for a case, the warning counts just those that leave a point without a value.
+  Recording an element under the right case is only tested.
+
+### What's proved of saving
+- No command but `extract` and `sample` writes a file.
+- `extract` saves only after it has read the result file without a failure, and has then checked
+  that the output isn't that result file or any other. Recognizing another result file is only
+  tested, and one that takes the name during the save itself is replaced.
+- Unless it stops with an error, `extract` has saved exactly the model that it built. It then
+  chooses exit code 3 if a point has no value, and otherwise 0. Nothing is saved if the output is
+  `/dev/null`, and recognizing that is only tested.
+- `extract` writes only by a call that fills a new file and then renames it. That this keeps the old
+  model whole, and refuses a terminal or a name such as `/dev/fd/3`, is only tested.
+- If any one byte of a model that `extract` saves is changed, those bytes are never read as a model.
+  That `peaks` and `show` then exit with 1 and print nothing is only tested, and so is opening a
+  sound model, old or new. Damage to several bytes is very likely to be caught, but not certain.
+- `sample` saves in a way that refuses a name that's taken. Some disks have neither hard links nor a
+  rename that can refuse, and there a file that takes the name at the last moment is replaced.
+
+### What's checked on every run
+The program checks the result file's size, numbers, coordinates and corners, and that it doesn't
+change while it's read. It sees a change by the file's size, its modification time and its status
+change time. So it can miss one that comes within a clock tick of the last, or through a memory
+mapping.
+
+### How it's tested
 The tests use examples, and compare the program with a separate, simple version of it. Simulated
 crashes and disk failures test that a model or a sample is saved whole or not at all. Other tests
 act as another program that writes a file at each step of a run. If it rewrites the result file, the
 run has to refuse, or give the whole answer for one version of that file. If it takes a sample's
 name, or puts a result file under the model's name during the reading, its file has to be kept.
 
-Checked as it runs: the result file's size, numbers, coordinates and corners, and that it doesn't
-change while it's read. A change is seen by the file's size, its modification time and its status
-change time. So it can be missed if it comes within a clock tick of the last one, or through a
-memory mapping.
+`stet prove --thorough` proves the rules, and `stet test --thorough --scripts` runs all of the
+tests. NOTES.md has the rules that a change has to keep. A new check belongs in one of these places:
+
+| To check | Add to |
+|-|-|
+| One module | The `.tests` file beside it in `src/` |
+| A whole command, on a simulated machine | That command's file in `src/end_to_end/` |
+| A result file or a model that's damaged, unfinished or old | `result_files.tests` or `model_files.tests` in that folder |
+| The built program's answers, against the simple version | `test/against_model.py` |
+| Something to notice far into a long result file | `test/across_blocks.py` |
+| An odd input, such as a pipe or a file larger than memory | `test/inputs.sh` |
+| An odd name for `-o`, such as a link or a terminal | `test/outputs.py` |
+| The largest inputs | `test/large.sh`, or `test/large_peaks.py` for `peaks` |
